@@ -55,3 +55,15 @@ pub fn Flight.last_tick(self) -> Int { @points.size - 1 }
 
 // Before its flight a ball is on the tee, and afterward it stays where it ended.
 pub fn Flight.at(self, tick: Int) -> Vector { @points[tick.clamp(0, @last_tick())] }
+
+// How far the ball moves in this tick, and which way.
+pub fn Flight.heading(self, tick: Int) -> Vector { @at(tick + 1) - @at(tick) }
+
+pub fn Flight.tick_nearest(self, point: Vector) -> Int {
+  var nearest = 0
+  for tick, position in @points {
+    if position.distance_to(point) < @at(nearest).distance_to(point) { nearest = tick }
+  }
+
+  nearest
+}
