@@ -40,7 +40,7 @@ pub fn fly(shot: Shot, masses: [Mass]) -> Flight {
 }
 
 // The acceleration of a ball at this point, by Newton's inverse square law.
-fn pull_at(point: Vector, masses: [Mass]) -> Vector {
+pub fn pull_at(point: Vector, masses: [Mass]) -> Vector {
   var pull = Vector {}
   for mass in masses {
     offset = mass.center() - point

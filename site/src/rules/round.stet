@@ -1,12 +1,15 @@
 // A round is the hidden asteroids and the shots that are hit past them. This file decides whether
 // one is fair.
-import ./flight { Flight, Shot, fly }
+import ./flight { Flight, Shot, fly, pull_at }
 import ./range { Mass }
 
 pub const most_asteroids = 3
 
 // A ball is passing an asteroid for this many ticks before it's nearest, and as many after.
 const passing_ticks = 40
+
+// A ball that stays further off than this many yards isn't passing the asteroid at all.
+const widest_pass = 200.0
 
 // A bend is visible if the ball turns by this many degrees, and is moved by this many yards.
 const visible_turn = 15.0
@@ -32,13 +35,22 @@ pub fn Round.of(take asteroids: List<Mass>, take shots: List<Shot>) -> Round? {
   Round { asteroids, shots }
 }
 
-// Both tests are needed. A ball that runs straight between two asteroids depends on each and shows
-// neither, and a ball that swerves beside a pebble may really be turning for the boulder behind it.
+// Each test rules out a way to hide. A ball that runs straight between two asteroids depends on
+// both and shows neither, and one that swerves near a pebble may really be turning for a boulder.
 pub fn visibly_bends(asteroids: [Mass], index: Int, shot: Shot) -> Bool {
+  asteroid = asteroids[index]
+  others = asteroids[..index] + asteroids[index + 1..]
   real = fly(shot, asteroids)
-  without = fly(shot, asteroids[..index] + asteroids[index + 1..])
-  turn_toward(asteroids[index], real) >= visible_turn
-    and widest_shift(real, without) >= visible_shift
+  turn_toward(asteroid, real) >= visible_turn
+    and has_the_main_pull(asteroid, others, real)
+    and widest_shift(real, fly(shot, others)) >= visible_shift
+}
+
+// Whether the ball comes near the asteroid, and is pulled harder there by it than by all the rest.
+fn has_the_main_pull(asteroid: Mass, others: [Mass], flight: Flight) -> Bool {
+  point = flight.at(flight.tick_nearest(asteroid.center()))
+  point.distance_to(asteroid.center()) <= widest_pass
+    and pull_at(point, [asteroid]).length() > pull_at(point, others).length()
 }
 
 // How many degrees a ball turns toward an asteroid while passing it. A pass that isn't wholly on
