@@ -1,0 +1,50 @@
+// Flies the same shots through the real asteroids and through the player's markers.
+import ./flight { Flight, Shot, fly }
+import ./range { Mass }
+
+// Two balls have parted company once they're more than this many yards apart.
+pub const parting_gap = 15.0
+
+// One shot's two flights. `parting` is the first tick at which they've parted, if they ever do.
+pub data Replay { real: Flight, guessed: Flight, parting: Int? }
+
+pub fn replay_all(shots: [Shot], asteroids: [Mass], markers: [Mass]) -> List<Replay> {
+  // Both flights come from one launch and one physics, and differ only in the masses.
+  claim result.size == shots.size
+  claim every index, shot in shots {
+    identical(result[index].real, fly(shot, asteroids))
+      and identical(result[index].guessed, fly(shot, markers))
+  }
+
+  shots.map(shot => {
+    (real, guessed) = (fly(shot, asteroids), fly(shot, markers))
+    Replay { real, guessed, parting: first_parting(real, guessed) }
+  })
+}
+
+pub proof fn a_true_guess_flies_true(shots: [Shot], asteroids: [Mass]) {
+  claim every replay in replay_all(shots, asteroids, asteroids) {
+    identical(replay.guessed, replay.real)
+  }
+}
+
+fn first_parting(real: Flight, guessed: Flight) -> Int? {
+  spec end = result else max(real.points.size, guessed.points.size)
+  claim every tick in 0..end { not are_apart(real, guessed, tick) }
+  claim if result is some(tick) { are_apart(real, guessed, tick) }
+
+  for tick in 0..max(real.points.size, guessed.points.size) {
+    if are_apart(real, guessed, tick) { return tick }
+  }
+
+  none
+}
+
+fn are_apart(real: Flight, guessed: Flight, tick: Int) -> Bool {
+  real.at(tick).distance_to(guessed.at(tick)) > parting_gap
+}
+
+pub fn Replay.last_tick(self) -> Int { max(@real.last_tick(), @guessed.last_tick()) }
+
+// How many yards down the range the real ball is when the two part.
+pub fn Replay.parting_yards(self) -> Int? { @real.at(try @parting).x.round().to_int() }
