@@ -1,0 +1,83 @@
+// One player's way round a course. A move that isn't allowed just now changes nothing.
+import json { Json }
+import ./course { CourseNumber, Hole, asteroid_count, hole_count, round_at }
+import ./pairing { best_pairs, score_of }
+import ./range { Mass }
+import ./scoring { Points }
+
+// How many times the machine will hit a hole's shots before the guess is locked in.
+pub fn volleys_allowed(hole: Hole) -> Int { 2 + asteroid_count(hole) }
+
+// The card has the score of each hole whose guess has been locked in.
+pub type Game {
+  pub readonly course: CourseNumber,
+  pub readonly hole: Hole = 1,
+  pub readonly card: List<Points> = [],
+  pub readonly markers: List<Mass> = [],
+  pub readonly volleys_used: Int = 0,
+}
+  claim @card.size == @hole - 1 or @card.size == @hole
+  claim 0 <= @volleys_used <= volleys_allowed(@hole)
+  claim @markers.size <= asteroid_count(@hole)
+  claim if @card.size == @hole { @markers.size == asteroid_count(@hole) }
+
+pub Game is Json
+
+pub fn Game.new(number: CourseNumber) -> Game { Game { course: number } }
+
+pub fn Game.is_locked(self) -> Bool { @card.size == @hole }
+pub fn Game.is_over(self) -> Bool { @card.size == hole_count }
+pub fn Game.is_untouched(self) -> Bool { self == Game(@course) }
+pub fn Game.volleys_left(self) -> Int { volleys_allowed(@hole) - @volleys_used }
+pub fn Game.markers_left(self) -> Int { asteroid_count(@hole) - @markers.size }
+pub fn Game.can_lock_in(self) -> Bool { not @is_locked() and @markers_left() == 0 }
+
+pub fn Game.use_volley(edit self) -> Bool {
+  claim result == (not old @is_locked() and old @volleys_left() > 0)
+  claim self == Game { ..old self, volleys_used: old @volleys_used + if result { 1 } else { 0 } }
+
+  if @is_locked() or @volleys_left() == 0 { return false }
+  @volleys_used += 1
+  true
+}
+
+// Replaces the marker at `index`, or adds one if that's just past the last.
+pub fn Game.put_marker(edit self, index: Int, marker: Mass) {
+  claim if old @is_locked() { self == old self }
+  claim self == Game { ..old self, markers: @markers }
+
+  if @is_locked() { return }
+  if 0 <= index < @markers.size {
+    @markers[index] = marker
+  } else if index == @markers.size and @markers_left() > 0 {
+    @markers.push(marker)
+  }
+}
+
+pub fn Game.remove_marker(edit self, index: Int) {
+  claim if old @is_locked() { self == old self }
+  claim self == Game { ..old self, markers: @markers }
+
+  if not @is_locked() and 0 <= index < @markers.size { _ = @markers.remove(index) }
+}
+
+pub fn Game.lock_in(edit self) -> Bool {
+  claim result == old @can_lock_in()
+  claim if not result { self == old self }
+  claim if result {
+    asteroids = round_at(@course, @hole).asteroids
+    self == Game { ..old self, card: old @card + [score_of(best_pairs(@markers, asteroids))] }
+  }
+
+  if not @can_lock_in() { return false }
+  @card.push(score_of(best_pairs(@markers, round_at(@course, @hole).asteroids)))
+  true
+}
+
+pub fn Game.next_hole(edit self) {
+  claim @card == old @card and @course == old @course
+  claim if not old @is_locked() { self == old self }
+
+  if not @is_locked() or @is_over() { return }
+  self = Game { course: @course, hole: @hole + 1, card: @card }
+}
