@@ -1,0 +1,37 @@
+// What the page tests share.
+import json
+import test_tabs { BrowserTab, TestColor, css, open_blank_tab, wait }
+import ./paint/camera { Camera }
+import ./rules/game { Game }
+import ./rules/vector { Vector }
+
+// Long enough for any volley to end.
+pub const whole_volley = 13s
+
+pub fn canvas() -> Text { css("#range") }
+
+// Opens the page with this game saved, at ten frames a second so that volleys are quick to test.
+pub fn resume(saved: Game) -> BrowserTab {
+  tab = open_blank_tab()
+  tab.store(:local, "game", json.encode(saved))
+  tab.visit("/")
+  tab.set_frame_rate(10)
+  wait(200ms)
+  tab
+}
+
+pub fn pixel_of(tab: BrowserTab, point: Vector) -> Vector {
+  box = tab.bounding_box(canvas())
+  Camera { width: box.width, height: box.height }.to_screen(point)
+}
+
+pub fn color_on_range(tab: BrowserTab, point: Vector) -> TestColor {
+  pixel = pixel_of(tab, point)
+  tab.color_at(canvas(), pixel.x, pixel.y)
+}
+
+// Whether a real ball, or its trail, is at this point of the range.
+pub fn is_gold(tab: BrowserTab, point: Vector) -> Bool {
+  color = color_on_range(tab, point)
+  color.a > 150 and color.r > 230 and color.g > 180
+}

@@ -1,0 +1,83 @@
+// The stars, and the range that hangs in front of them.
+import browser
+import random
+import ../rules/range { Mass }
+import ../rules/vector { Vector }
+import ./brush { Brush, Ink }
+
+const length = F64(range.length)
+const width = F64(range.width)
+const grid_gap = 50
+
+// A star's position is a share of the canvas's width and height.
+data Star { x: F64, y: F64, size: F64, phase: F64 }
+
+const stars = scatter_stars()
+
+fn scatter_stars() -> List<Star> {
+  var rng = random.new(1)
+  List.filled_by(220, _ => {
+    size = 0.7 + rng.float() * rng.float() * 1.3
+    Star { x: rng.float(), y: rng.float(), size, phase: rng.float() * 7.0 }
+  })
+}
+
+pub fn paint_stars(brush: Brush, seconds: F64) {
+  (pen, camera) = (brush.pen, brush.camera)
+  pen.fill_style = "#cdd8ff"
+  for star in stars {
+    pen.global_alpha = 0.42 + 0.18 * (seconds * 0.8 + star.phase).sin()
+    pen.fill_rect(star.x * camera.width, star.y * camera.height, star.size, star.size)
+  }
+
+  pen.global_alpha = 1
+}
+
+// The fairway is mown in stripes of a hundred yards, with a sign at each edge of a stripe.
+pub fn paint_fairway(brush: Brush) {
+  for yards in 0..range.length by 100 {
+    x = F64(yards)
+    shade = if yards % 200 == 0 { 0.05 } else { 0.022 }
+    brush.polygon(outline(x, x + 100.0), Ink.turf.at(shade))
+    if yards > 0 {
+      brush.label(Vector { x, y: width + 17.0 }, "{yards}", Ink.turf.at(0.75), size: 10)
+    }
+  }
+
+  brush.line(outline(0.0, length), Ink.turf.at(0.08), width: 6.0)
+  brush.line(outline(0.0, length), Ink.turf.at(0.5))
+}
+
+fn outline(from: F64, to: F64) -> [Vector; 5] {
+  start = Vector { x: from }
+  [start, Vector { x: to }, Vector { x: to, y: width }, Vector { x: from, y: width }, start]
+}
+
+// The grid sags toward the given masses, like a sheet with weights on it.
+pub fn paint_grid(brush: Brush, masses: [Mass]) {
+  for x in grid_gap..range.length by grid_gap {
+    paint_grid_line(brush, Vector { x: F64(x) }, Vector { x: F64(x), y: width }, masses)
+  }
+
+  for y in grid_gap..range.width by grid_gap {
+    paint_grid_line(brush, Vector { y: F64(y) }, Vector { x: length, y: F64(y) }, masses)
+  }
+}
+
+fn paint_grid_line(brush: Brush, from: Vector, to: Vector, masses: [Mass]) {
+  pieces = if masses.is_empty() { 1 } else { 60 }
+  points = List.filled_by(pieces + 1, at => sagged(from.toward(to, F64(at) / F64(pieces)), masses))
+  brush.line(points, Ink.turf.at(0.13))
+}
+
+fn sagged(point: Vector, masses: [Mass]) -> Vector {
+  var shift = Vector {}
+  for mass in masses {
+    offset = mass.center() - point
+    shift += offset * (F64(mass.weight) * 70.0 / (offset.dot(offset) + 9000.0))
+  }
+
+  // The sheet is pinned along the edges of the range.
+  from_edge = min(min(point.x, length - point.x), min(point.y, width - point.y))
+  point + shift * min(from_edge / 90.0, 1.0)
+}

@@ -1,0 +1,22 @@
+// The balls in flight. Each is drawn only where it is now, so it leaves no trail.
+import ../rules/flight { Flight }
+import ../rules/replay { Replay }
+import ../rules/volley { ball_at, brightness }
+import ./brush { Brush, Ink }
+
+pub fn paint_balls(brush: Brush, replays: [Replay], time: F64) {
+  for index, replay in replays {
+    paint_real(brush, replay.real, time - volley.launch_time(index))
+  }
+}
+
+fn ball_radius(brush: Brush) -> F64 { max(brush.pixels(5.0), 3.5) }
+
+fn paint_real(brush: Brush, flight: Flight, age: F64) {
+  light = brightness(flight, age)
+  if light == 0.0 { return }
+  (center, radius) = (ball_at(flight, age), ball_radius(brush))
+  brush.glow(center, radius * 6.0, :real, light * 0.9)
+  brush.disc(center, radius, Ink.real.at(light))
+  brush.disc(center, radius * 0.65, Ink.white.at(light))
+}

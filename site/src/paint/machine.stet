@@ -1,0 +1,60 @@
+// The machine that hits the balls, on its rail behind the tee line.
+import browser
+import math { tau }
+import ../rules/flight { Shot }
+import ../rules/range
+import ../rules/vector { Vector }
+import ../rules/volley
+import ./brush { Brush, Ink }
+
+const rail_x = -38.0
+
+pub fn paint_machine(brush: Brush, shots: [Shot], time: F64) {
+  rail = [Vector { x: rail_x, y: 8.0 }, Vector { x: rail_x, y: F64(range.width) - 8.0 }]
+  brush.line(rail, "#232a4d", width: brush.pixels(9.0))
+  brush.line(rail, "#59649c", width: brush.pixels(5.0), dash: 2.0)
+
+  // This is 1 at the moment of a hit, and dies away after it.
+  var kick = 0.0
+  for index, shot in shots {
+    age = time - volley.launch_time(index)
+    if 0.0 <= age < 16.0 {
+      kick = 1.0 - age / 16.0
+      brush.glow(shot.start(), brush.pixels(60.0), :real, kick * 0.8)
+    }
+  }
+
+  brush.around(
+    Vector { x: rail_x, y: volley.machine_at(shots, time) },
+    pen => paint_body(pen, kick),
+  )
+}
+
+fn paint_body(pen: CanvasRenderingContext2D, kick: F64) {
+  recoil = kick * 8.0
+  paint_block(pen, -12.0, 24.0, 58.0, "#39426f")
+  paint_block(pen, 4.0 - recoil, 30.0, 13.0, "#8d98c9")
+  paint_block(pen, 29.0 - recoil, 7.0, 19.0, Ink.real.at(1.0))
+  paint_block(pen, -20.0, 36.0, 38.0, "#d5dbf5")
+  paint_dot(pen, -2.0, 0.0, 13.5, "#151a38")
+
+  // The hopper is full of balls.
+  for (x, y) in [(-7.0, -4.5), (-6.0, 5.0), (2.0, -5.5), (3.5, 4.0)] {
+    paint_dot(pen, x, y, 3.8, Ink.real.at(0.95))
+  }
+}
+
+// A rounded block that's centered on the line of the barrel.
+fn paint_block(pen: CanvasRenderingContext2D, x: F64, length: F64, width: F64, color: Str) {
+  pen.fill_style = color
+  pen.begin_path()
+  pen.round_rect(x, -width / 2.0, length, width, min(length, width) / 3.5)
+  pen.fill()
+}
+
+fn paint_dot(pen: CanvasRenderingContext2D, x: F64, y: F64, radius: F64, color: Str) {
+  pen.fill_style = color
+  pen.begin_path()
+  pen.arc(x, y, radius, 0, tau)
+  pen.fill()
+}

@@ -1,0 +1,47 @@
+// The timing of a volley, in which the machine slides along its rail and hits each shot in turn.
+// Times are in ticks from the start of the volley, and may fall between two of them.
+import ./flight { Flight, Shot }
+import ./range
+import ./replay { Replay }
+import ./vector { Vector }
+
+const launch_gap = 48.0
+
+// The machine slides for this long, and then stands still until it swings.
+const sliding_ticks = 30.0
+
+// A ball takes this long to fade where it has stopped.
+pub const fading_ticks = 20.0
+
+pub fn launch_time(index: Int) -> F64 { F64(index + 1) * launch_gap }
+
+pub fn duration(replays: [Replay]) -> F64 {
+  var last = launch_time(replays.size)
+  for index, replay in replays {
+    last = max(last, launch_time(index) + F64(replay.last_tick()))
+  }
+
+  last + fading_ticks
+}
+
+// Where a ball is at this age, which is the time since it was hit.
+pub fn ball_at(flight: Flight, age: F64) -> Vector {
+  tick = age.floor().to_int_clamped(0, flight.last_tick())
+  flight.at(tick).toward(flight.at(tick + 1), (age - F64(tick)).clamp(0.0, 1.0))
+}
+
+// How bright a ball is at this age, from 0 to 1. It doesn't show before it's hit.
+pub fn brightness(flight: Flight, age: F64) -> F64 {
+  if age < 0.0 { return 0.0 }
+  (1.0 - (age - F64(flight.last_tick())) / fading_ticks).clamp(0.0, 1.0)
+}
+
+// How far across the range the machine is. It starts and ends in the middle of its rail.
+pub fn machine_at(shots: [Shot], time: F64) -> F64 {
+  home = F64(range.width) / 2.0
+  stops = [home] + shots.map(shot => F64(shot.tee)) + [home]
+  leg = (time / launch_gap).floor().to_int_clamped(0, shots.size)
+  waited = time - F64(leg) * launch_gap - (launch_gap - sliding_ticks) / 2.0
+  share = (waited / sliding_ticks).clamp(0.0, 1.0)
+  stops[leg] + (stops[leg + 1] - stops[leg]) * share * share * (3.0 - 2.0 * share)
+}

@@ -1,0 +1,16 @@
+// The game that's being played. It's saved at every move, and is the same in every tab.
+import storage
+import ../rules/course { CourseNumber, round_at }
+import ../rules/game { Game }
+
+live saved = storage.slot("game", Game(1))
+
+pub live current = @saved.value
+
+// These two are apart so that the round is laid out again only when one of them changes.
+live course_number = @current.course
+live hole = @current.hole
+pub live round = round_at(@course_number, @hole)
+
+pub fn start(number: CourseNumber) { @saved.set(Game(number)) }
+pub fn use_volley() -> Bool { @saved.change(it => it.use_volley()) }
