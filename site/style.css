@@ -83,6 +83,56 @@ main { display: grid; grid-template: minmax(0, 1fr) / minmax(0, 1fr) 21rem }
 .pip.spent { background: var(--edge); box-shadow: none }
 .pip:last-of-type { margin-right: 0.3rem }
 
+canvas.editable { cursor: crosshair; touch-action: none }
+canvas.editable.grabbable { cursor: grab }
+canvas.editable.grabbable:active { cursor: grabbing }
+
+.markers { display: grid; gap: 0.5rem; margin: 0; padding: 0; list-style: none }
+
+.markers li {
+  display: grid;
+  grid-template-columns: auto 1fr 3.4rem;
+  align-items: center;
+  gap: 0 0.7rem;
+  min-height: 4.4rem;
+  margin: 0;
+  padding: 0.4rem 0.6rem 0.5rem 0.7rem;
+  border: 1px solid var(--edge);
+  border-radius: var(--radius);
+  background: var(--raised);
+  font-size: 0.875rem;
+  font-variant-numeric: tabular-nums;
+}
+
+.markers li.selected { border-color: var(--guess) }
+.markers .place { color: var(--dim) }
+.markers .weight { text-align: right; font-weight: 600 }
+.markers .icon { justify-self: end }
+.markers input { width: 100%; margin: 0; accent-color: var(--guess) }
+.markers li.unplaced { display: flex; padding: 0; border-style: dashed; background: none }
+
+.unplaced button {
+  display: flex;
+  flex: 1;
+  align-self: stretch;
+  align-items: center;
+  justify-content: center;
+  gap: 0.4rem;
+  color: var(--dim);
+}
+
+.letter {
+  display: grid;
+  grid-row: span 2;
+  place-items: center;
+  width: 1.9rem;
+  height: 1.9rem;
+  border: 2px solid var(--guess);
+  border-radius: 50%;
+  color: var(--guess);
+  font-weight: 700;
+}
+
 /* On a tall screen the panel goes under the range, and the page scrolls. */
 @media (max-aspect-ratio: 1), (max-width: 36rem) {
   .game { height: auto; min-height: 100dvh }

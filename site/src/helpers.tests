@@ -35,3 +35,23 @@ pub fn is_gold(tab: BrowserTab, point: Vector) -> Bool {
   color = color_on_range(tab, point)
   color.a > 150 and color.r > 230 and color.g > 180
 }
+
+pub fn point_at(tab: BrowserTab, x: F64, y: F64) {
+  pixel = pixel_of(tab, Vector { x, y })
+  tab.point_at(canvas(), pixel.x, pixel.y)
+}
+
+pub fn click_range(tab: BrowserTab, x: F64, y: F64) {
+  point_at(tab, x, y)
+  tab.pointer_down()
+  tab.pointer_up()
+}
+
+// A game on course 42 whose first holes have been played, with these scores.
+pub fn game_after(card: List<Int>) -> Game {
+  json.decode<Game>(
+    `{"course":42,"hole":` + "{card.size + 1}" + `,"card":` + json.encode(card) + "}"
+  )
+}
+
+pub fn marker_cards(tab: BrowserTab) -> List<Text> { tab.texts(css(".markers li:not(.unplaced)")) }

@@ -4,6 +4,10 @@ import ../rules/replay { Replay }
 import ../rules/volley { ball_at, brightness }
 import ./brush { Brush, Ink }
 
+pub fn paint_ghosts(brush: Brush, replays: [Replay], time: F64) {
+  for index, replay in replays { paint_ghost(brush, replay, time - volley.launch_time(index)) }
+}
+
 pub fn paint_balls(brush: Brush, replays: [Replay], time: F64) {
   for index, replay in replays {
     paint_real(brush, replay.real, time - volley.launch_time(index))
@@ -19,4 +23,15 @@ fn paint_real(brush: Brush, flight: Flight, age: F64) {
   brush.glow(center, radius * 6.0, :real, light * 0.9)
   brush.disc(center, radius, Ink.real.at(light))
   brush.disc(center, radius * 0.65, Ink.white.at(light))
+}
+
+// A ghost is a ring that fits round its real ball. A tether shows whose it is once they've parted.
+fn paint_ghost(brush: Brush, replay: Replay, age: F64) {
+  light = brightness(replay.guessed, age)
+  if light == 0.0 { return }
+  (center, radius) = (ball_at(replay.guessed, age), ball_radius(brush))
+  tether = Ink.parting.at(0.6 * min(light, brightness(replay.real, age)))
+  brush.line([center, ball_at(replay.real, age)], tether, width: 1.5)
+  brush.glow(center, radius * 4.0, :guess, light * 0.4)
+  brush.ring(center, radius * 1.7, Ink.guess.at(light), width: 2.0)
 }

@@ -70,6 +70,11 @@ pub fn Brush.label(self, center: Vector, text: Str, color: Str, size: Int = 12) 
   @pen.fill_text(text, at.x, at.y)
 }
 
+// How many yards across the range a short label's center has to be from what it stands beside.
+pub fn Brush.label_gap(self) -> F64 {
+  (if @camera.is_upright() { 26.0 } else { 13.0 }) / @camera.scale()
+}
+
 // Lets `paint` use the pen directly, in yards from `origin` and with x running down the range.
 pub fn Brush.around(self, origin: Vector, paint: fn(CanvasRenderingContext2D)) {
   at = @camera.to_screen(origin)

@@ -2,12 +2,13 @@
 import ../rules/flight { ticks_per_second }
 import ../rules/replay { replay_all }
 import ../rules/volley
+import ./guess
 import ./session
 
 // A hidden tab gets no frames, so a longer gap than this counts as a pause.
 const longest_frame_ms = 200.0
 
-pub live replays = replay_all(session.round.shots, session.round.asteroids, [])
+pub live replays = replay_all(session.round.shots, session.round.asteroids, guess.markers)
 pub live duration = volley.duration(@replays)
 
 // The time is in ticks. It's none between volleys, when the picture is as the last one left it.

@@ -2,6 +2,7 @@
 import storage
 import ../rules/course { CourseNumber, round_at }
 import ../rules/game { Game }
+import ../rules/range { Mass }
 
 live saved = storage.slot("game", Game(1))
 
@@ -14,3 +15,5 @@ pub live round = round_at(@course_number, @hole)
 
 pub fn start(number: CourseNumber) { @saved.set(Game(number)) }
 pub fn use_volley() -> Bool { @saved.change(it => it.use_volley()) }
+pub fn put_marker(index: Int, marker: Mass) { @saved.change(it => it.put_marker(index, marker)) }
+pub fn remove_marker(index: Int) { @saved.change(it => it.remove_marker(index)) }

@@ -2,8 +2,11 @@
 import icons { Icon }
 import ../rules/course { asteroid_count }
 import ../rules/game { volleys_allowed }
+import ../rules/range { Mass }
+import ../state/guess
 import ../state/moves
 import ../state/session
+import ../words
 
 pub view Guessing() {
   live hole = session.current.hole
@@ -13,6 +16,15 @@ pub view Guessing() {
     <h2>"Find {asteroid_count(@hole).with_noun("dark asteroid", "dark asteroids")}"</h2>
   </hgroup>
   <Volleys/>
+  <ul class="markers">
+    for index in 0..asteroid_count(@hole) {
+      if guess.markers.get(index) is some(marker) {
+        <MarkerCard index={index} marker={marker}/>
+      } else {
+        <EmptyCard index={index}/>
+      }
+    }
+  </ul>
 }
 
 view Volleys() {
@@ -29,4 +41,41 @@ view Volleys() {
       "{@left.with_noun("volley", "volleys")} left"
     </p>
   </div>
+}
+
+view MarkerCard(index: Int, marker: Mass) {
+  live letter = words.letter(index)
+
+  <li
+    class.selected={guess.selected == index}
+    on.focusin={guess.select(index)}
+    on.click={guess.select(index)}
+  >
+    <span class="letter">{@letter}</span>
+    <span class="place">{words.place(marker)}</span>
+    <button
+      class="ghost icon small"
+      aria-label="Remove marker {@letter}"
+      on.click={guess.remove(index)}
+    >
+      <Icon name={icons.x}/>
+    </button>
+    <input
+      type="range"
+      aria-label="Weight of marker {@letter}"
+      min={range.lightest}
+      max={range.heaviest}
+      value={marker.weight}
+      on.input={guess.put(index, Mass { ..marker, weight: value })}
+    />
+    <span class="weight">"{marker.weight} Mt"</span>
+  </li>
+}
+
+view EmptyCard(index: Int) {
+  <li class="unplaced">
+    <button class="plain" disabled={index > guess.markers.size} on.click={guess.add()}>
+      <Icon name={icons.plus}/>"Add marker {words.letter(index)}"
+    </button>
+  </li>
 }

@@ -3,18 +3,50 @@ import browser
 import ../paint/brush { Brush }
 import ../paint/camera { Camera }
 import ../paint/scene { Scene }
+import ../rules/grip
+import ../rules/vector { Vector }
+import ../state/guess
 import ../state/playback
 import ../state/session
 
+// How many pixels a press may miss a knob by.
+const mouse_leeway = 12.0
+const finger_leeway = 20.0
+
 pub view Stage() {
+  var is_over_marker = false
+
+  fn follow(event: PointerEvent) {
+    guess.drag_to(event.id, point_of(event))
+    @is_over_marker = grip.grip_at(guess.markers, point_of(event), leeway_of(event)) is not none
+  }
+
   <div class="stage">
     <canvas
       id="range"
       role="img"
       aria-label="The driving range"
+      class.editable={not session.current.is_locked()}
+      class.grabbable={@is_over_marker}
+      on.pointerdown={
+        if event.button == 0 { guess.press(event.id, point_of(event), leeway_of(event)) }
+      }
+      on.pointermove={follow(event)}
+      on.pointerup={guess.release(event.id)}
+      on.pointercancel={guess.interrupt(event.id)}
       on.mount={await animate(element)}
     ></canvas>
   </div>
+}
+
+fn camera_of(event: PointerEvent) -> Camera { Camera { width: event.width, height: event.height } }
+
+fn point_of(event: PointerEvent) -> Vector {
+  camera_of(event).to_range(Vector { x: event.x, y: event.y })
+}
+
+fn leeway_of(event: PointerEvent) -> F64 {
+  (if event.touch { finger_leeway } else { mouse_leeway }) / camera_of(event).scale()
 }
 
 fn animate(canvas: HTMLCanvasElement) {
@@ -43,5 +75,11 @@ fn blank_brush(canvas: HTMLCanvasElement, pen: CanvasRenderingContext2D) -> Brus
 }
 
 fn current_scene() -> Scene {
-  Scene { shots: session.round.shots, replays: playback.replays, time: playback.time }
+  Scene {
+    shots: session.round.shots,
+    replays: playback.replays,
+    time: playback.time,
+    markers: guess.markers,
+    selected: guess.selected,
+  }
 }

@@ -1,0 +1,100 @@
+import json
+import test_tabs { BrowserTab, css, open_tab, wait }
+import ../helpers {
+  canvas, click_range, color_on_range, game_after, marker_cards, pixel_of, point_at, resume,
+}
+import ../rules/flight { fly }
+import ../rules/game { Game }
+import ../rules/vector { Vector }
+
+with test_tabs
+
+fn touch(tab: BrowserTab, x: F64, y: F64, finger: Int = 1) {
+  pixel = pixel_of(tab, Vector { x, y })
+  tab.finger_down(canvas(), pixel.x, pixel.y, finger: finger)
+}
+
+fn slide(tab: BrowserTab, x: F64, y: F64, finger: Int = 1) {
+  pixel = pixel_of(tab, Vector { x, y })
+  tab.finger_move(canvas(), pixel.x, pixel.y, finger: finger)
+}
+
+test "a marker is placed by a click, moved by a drag, and sized by its knob or its slider" {
+  tab = resume(Game(42))
+  click_range(tab, 300.0, 200.0)
+  expect marker_cards(tab) == ["A 300 yd out, 100 left 50 Mt"]
+  point_at(tab, 310.0, 210.0)
+  tab.pointer_down()
+  point_at(tab, 410.0, 360.0)
+  tab.pointer_up()
+  expect marker_cards(tab) == ["A 400 yd out, 50 right 50 Mt"]
+  point_at(tab, 454.0, 350.0)
+  tab.pointer_down()
+  point_at(tab, 472.0, 350.0)
+  tab.pointer_up()
+  expect marker_cards(tab) == ["A 400 yd out, 50 right 80 Mt"]
+  tab.type("Weight of marker A", "25")
+  tab.reload()
+  expect marker_cards(tab) == ["A 400 yd out, 50 right 25 Mt"]
+}
+
+test "once every marker is out, a click fetches the selected one" {
+  tab = resume(game_after([50, 50]))
+  click_range(tab, 300.0, 100.0)
+  tab.click("Add marker B")
+  tab.type("Weight of marker A", "70")
+  click_range(tab, 700.0, 300.0)
+  expect marker_cards(tab) == ["A 700 yd out, center 70 Mt", "B 450 yd out, 150 left 50 Mt"]
+  tab.click("Remove marker A")
+  expect marker_cards(tab) == ["A 450 yd out, 150 left 50 Mt"]
+}
+
+test "a click off the range, or with the other button, places nothing" {
+  tab = resume(Game(42))
+  click_range(tab, -40.0, 100.0)
+  tab.right_click(canvas())
+  expect marker_cards(tab) == []
+}
+
+test "a second finger is ignored, and an interrupted touch puts the marker back" {
+  tab = resume(game_after([50, 50]))
+  tab.click("Add marker A")
+  touch(tab, 450.0, 300.0)
+  touch(tab, 200.0, 100.0, finger: 2)
+  slide(tab, 600.0, 300.0)
+  slide(tab, 100.0, 100.0, finger: 2)
+  tab.finger_up(finger: 2)
+  expect marker_cards(tab) == ["A 600 yd out, center 50 Mt"]
+  tab.cancel_touch()
+  expect marker_cards(tab) == ["A 450 yd out, center 50 Mt"]
+}
+
+test "a drag is dropped if another tab changes the markers" {
+  tab = resume(Game(42))
+  point_at(tab, 100.0, 100.0)
+  tab.pointer_down()
+  var other = Game(42)
+  other.put_marker(0, Mass { x: 800, y: 300, weight: 20 })
+  tab.store(:local, "game", json.encode(other))
+  tab.pointer_up()
+  expect marker_cards(tab) == ["A 800 yd out, center 20 Mt"]
+}
+
+test "a ghost ball flies through the marker's pull" {
+  marker = Mass { x: 300, y: 30, weight: 90 }
+  point = fly(course.round_at(42, 1).shots[0], [marker]).at(60)
+  var saved = Game(42)
+  saved.put_marker(0, marker)
+  tab = resume(saved)
+  tab.set_frame_rate(30)
+  tab.click("Hit the balls")
+  wait(1400ms)
+  before = color_on_range(tab, point).a
+  glows = List.filled_by(20, _ => {
+    wait(33ms)
+    color = color_on_range(tab, point)
+    color.a > before + 50 and color.b > color.r
+  })
+
+  expect glows[9..16].has(true) and not glows[19]
+}
