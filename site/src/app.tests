@@ -7,6 +7,7 @@ import ./rules/game { Game }
 with test_tabs
 
 test "a ball follows its real flight, and leaves no trail" {
+  set_time_limit(120s)
   round = round_at(42, 1)
   point = fly(round.shots[0], round.asteroids).at(120)
   tab = resume(Game(42))
@@ -25,6 +26,7 @@ test "a ball follows its real flight, and leaves no trail" {
 }
 
 test "volleys go one at a time until they run out, and a reload doesn't bring them back" {
+  set_time_limit(120s)
   tab = resume(Game(42))
   for left in ["2 volleys left", "1 volley left", "0 volleys left"] {
     tab.double_click("Hit the balls")

@@ -10,7 +10,7 @@ const width = F64(range.width)
 const grid_gap = 50
 
 // A star's position is a share of the canvas's width and height.
-data Star { x: F64, y: F64, size: F64, phase: F64 }
+data Star { x: F64, y: F64, size: F64, opacity: F64 }
 
 const stars = scatter_stars()
 
@@ -18,15 +18,15 @@ fn scatter_stars() -> List<Star> {
   var rng = random.new(1)
   List.filled_by(220, _ => {
     size = 0.7 + rng.float() * rng.float() * 1.3
-    Star { x: rng.float(), y: rng.float(), size, phase: rng.float() * 7.0 }
+    Star { x: rng.float(), y: rng.float(), size, opacity: 0.3 + rng.float() * 0.5 }
   })
 }
 
-pub fn paint_stars(brush: Brush, seconds: F64) {
+pub fn paint_stars(brush: Brush) {
   (pen, camera) = (brush.pen, brush.camera)
   pen.fill_style = "#cdd8ff"
   for star in stars {
-    pen.global_alpha = 0.42 + 0.18 * (seconds * 0.8 + star.phase).sin()
+    pen.global_alpha = star.opacity
     pen.fill_rect(star.x * camera.width, star.y * camera.height, star.size, star.size)
   }
 

@@ -17,9 +17,8 @@ pub data Scene {
   selected: Int?,
 }
 
-// `seconds` only drives what's there for decoration.
-pub fn paint(brush: Brush, scene: Scene, seconds: F64) {
-  backdrop.paint_stars(brush, seconds)
+pub fn paint(brush: Brush, scene: Scene) {
+  backdrop.paint_stars(brush)
   backdrop.paint_fairway(brush)
   backdrop.paint_grid(brush, scene.markers)
   machine.paint_machine(brush, scene.shots, scene.time)

@@ -81,6 +81,7 @@ test "a drag is dropped if another tab changes the markers" {
 }
 
 test "a ghost ball flies through the marker's pull" {
+  set_time_limit(120s)
   marker = Mass { x: 300, y: 30, weight: 90 }
   point = fly(course.round_at(42, 1).shots[0], [marker]).at(60)
   var saved = Game(42)

@@ -13,6 +13,8 @@ import ../state/session
 const mouse_leeway = 12.0
 const finger_leeway = 20.0
 
+data Frame { camera: Camera, density: F64, scene: Scene }
+
 pub view Stage() {
   var is_over_marker = false
 
@@ -49,29 +51,28 @@ fn leeway_of(event: PointerEvent) -> F64 {
   (if event.touch { finger_leeway } else { mouse_leeway }) / camera_of(event).scale()
 }
 
+// A frame that's the same as the last one isn't painted again, which spares the battery.
 fn animate(canvas: HTMLCanvasElement) {
   pen = canvas.get_context("2d") else return
+  var painted: Frame? = none
   loop {
-    now = await Window.next_frame()
-    is_still = Window.matches_media("(prefers-reduced-motion: reduce)")
-    scene.paint(
-      blank_brush(canvas, pen),
-      current_scene(),
-      if is_still { 0.0 } else { now / 1000.0 },
-    )
+    _ = await Window.next_frame()
+    camera = Camera { width: F64(canvas.client_width), height: F64(canvas.client_height) }
+    frame = Frame { camera, density: min(window.device_pixel_ratio, 2.0), scene: current_scene() }
+    if painted == frame { continue }
+    wipe(canvas, pen, camera, frame.density)
+    scene.paint(Brush { pen, camera }, frame.scene)
+    painted = frame
   }
 }
 
-// Wipes the canvas, and gives it a pixel for each of the screen's so that its lines are sharp.
-fn blank_brush(canvas: HTMLCanvasElement, pen: CanvasRenderingContext2D) -> Brush {
-  camera = Camera { width: F64(canvas.client_width), height: F64(canvas.client_height) }
-  density = min(window.device_pixel_ratio, 2.0)
+// Clears the canvas, and gives it a pixel for each of the screen's so that its lines are sharp.
+fn wipe(canvas: HTMLCanvasElement, pen: CanvasRenderingContext2D, camera: Camera, density: F64) {
   (width, height) = (camera.width * density, camera.height * density)
   if canvas.width != width.to_int_clamped() { canvas.width = width.to_int_clamped() }
   if canvas.height != height.to_int_clamped() { canvas.height = height.to_int_clamped() }
   pen.set_transform(density, 0, 0, density, 0, 0)
   pen.clear_rect(0, 0, camera.width, camera.height)
-  Brush { pen, camera }
 }
 
 fn current_scene() -> Scene {
