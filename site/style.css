@@ -1,6 +1,6 @@
 @import "stet/look";
 
-@palette { color: #5c8dff }
+@palette { color: #5cd6ff; gray: cool }
 
 /* The first three colors are the same as the canvas's inks, in src/paint/brush.stet. */
 :root {
@@ -75,6 +75,8 @@ main { display: grid; grid-template: minmax(0, 1fr) / minmax(0, 1fr) 21rem }
 :is(.hit, .lock):hover:enabled { filter: brightness(1.1) }
 :is(.hit, .lock):disabled { background: var(--raised); color: var(--dim); opacity: 0.7 }
 
+.onward { margin-top: auto }
+
 /* Guessing */
 
 .volleys { display: grid; gap: 0.5rem }
@@ -133,10 +135,54 @@ canvas.editable.grabbable:active { cursor: grabbing }
   font-weight: 700;
 }
 
-/* On a tall screen the panel goes under the range, and the page scrolls. */
+/* Reviewing */
+
+.verdict { outline: 0 }
+.verdict h2 { color: var(--grade); font-size: 2rem; line-height: 1.2 }
+.verdict h2 span { font-weight: 400 }
+.verdict .points { color: var(--foreground) }
+.grade-hole_in_one, .grade-eagle { --grade: var(--real) }
+.grade-birdie { --grade: #60e8b0 }
+.grade-par { --grade: #e6eaff }
+.grade-bogey, .grade-double_bogey { --grade: var(--parting) }
+
+.pairs li { grid-template-columns: auto 1fr auto; min-height: 0; padding-block: 0.45rem }
+.earned { display: grid; grid-row: span 2; justify-items: end; font-size: 1.2rem; font-weight: 700; line-height: 1.1 }
+.earned small { color: var(--dim); font-size: 0.7rem; font-weight: 400 }
+
+.replay { display: flex; align-items: center; gap: 0.75rem }
+.replay button { border: 1px solid var(--edge); background: var(--raised) }
+.replay input { flex: 1; min-width: 0 }
+
+.panel .legend { display: flex; justify-content: space-between; margin-top: -0.4rem; color: var(--dim); font-size: 0.8rem }
+.legend span { display: flex; align-items: center; gap: 0.4rem }
+.legend span::before { content: ""; width: 1.3rem; border-top: 2px solid var(--real) }
+.legend .guessed::before { border-top: 2px dashed var(--guess) }
+.legend .parting::before { width: 0; border: 0.3rem solid var(--parting); border-radius: 50% }
+
+.shots { display: grid; grid-template-columns: 1fr 1fr; gap: 0.35rem }
+
+.shots button {
+  padding: 0.35rem 0.6rem;
+  border: 1px solid var(--edge);
+  border-radius: 7px;
+  color: #60e8b0;
+  font-size: 0.8rem;
+  text-align: left;
+}
+
+.shots .parted { color: #ff9cc6 }
+.shots b { margin-right: 0.2rem; color: var(--real) }
+.shots [aria-pressed="true"] { border-color: var(--real); background: var(--raised) }
+
+/* On a tall screen the panel goes below the range, and scrolls under it. */
 @media (max-aspect-ratio: 1), (max-width: 36rem) {
   .game { height: auto; min-height: 100dvh }
   .game > header { flex-wrap: wrap; padding: 0.4rem 0.75rem; column-gap: 0.25rem }
-  main { grid-template: min(145vw, 62svh) auto / minmax(0, 1fr) }
-  .panel { gap: 0.75rem; padding: 0.75rem; border-left: 0; border-top: 1px solid var(--edge) }
+  main { --stage: min(140vw, 60svh); display: flex; flex-direction: column }
+  .stage { position: sticky; top: 0; z-index: 1; height: var(--stage); border-bottom: 1px solid var(--edge) }
+  .panel { flex: 1; gap: 0.75rem; padding: 0.75rem; overflow: visible; border: 0 }
+  .panel * { scroll-margin-top: calc(var(--stage) + 4rem) }
+  .panel h2 { font-size: 1.2rem }
+  .volleys { grid-template-columns: 1fr auto; gap: 0.75rem }
 }

@@ -1,5 +1,7 @@
 // Find the Dark Asteroid: watch golf balls curve through empty space, and mark what bent them.
+import ./state/session
 import ./views/guessing { Guessing }
+import ./views/review { Review }
 import ./views/stage { Stage }
 
 view Page() {
@@ -9,7 +11,13 @@ view Page() {
     </header>
     <main>
       <Stage/>
-      <section class="panel" aria-label="Controls"><Guessing/></section>
+      <section class="panel" aria-label="Controls">
+        if session.current.hole_score() is some(score) {
+          <Review score={score}/>
+        } else {
+          <Guessing/>
+        }
+      </section>
     </main>
   </div>
 }

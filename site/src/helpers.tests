@@ -2,7 +2,9 @@
 import json
 import test_tabs { BrowserTab, TestColor, css, open_blank_tab, wait }
 import ./paint/camera { Camera }
+import ./rules/course
 import ./rules/game { Game }
+import ./rules/range { Mass }
 import ./rules/vector { Vector }
 
 // Long enough for any volley to end.
@@ -55,3 +57,18 @@ pub fn game_after(card: List<Int>) -> Game {
 }
 
 pub fn marker_cards(tab: BrowserTab) -> List<Text> { tab.texts(css(".markers li:not(.unplaced)")) }
+
+// A game on course 42 whose markers are each this far from their asteroids, in reverse order.
+pub fn guessed(card: List<Int>, misses: [(Int, Int, Int)]) -> Game {
+  var playing = game_after(card)
+  for index, rock in course.round_at(42, playing.hole).asteroids.reversed() {
+    (along, across, megatons) = misses[index]
+    playing.put_marker(index, Mass {
+      x: rock.x + along,
+      y: rock.y + across,
+      weight: rock.weight + megatons,
+    })
+  }
+
+  playing
+}

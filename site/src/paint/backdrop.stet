@@ -40,7 +40,13 @@ pub fn paint_fairway(brush: Brush) {
     shade = if yards % 200 == 0 { 0.05 } else { 0.022 }
     brush.polygon(outline(x, x + 100.0), Ink.turf.at(shade))
     if yards > 0 {
-      brush.label(Vector { x, y: width + 17.0 }, "{yards}", Ink.turf.at(0.75), size: 10)
+      brush.label(
+        Vector { x, y: width + brush.label_gap() * 0.7 + 4.0 },
+        "{yards}",
+        :turf,
+        0.75,
+        size: 10,
+      )
     }
   }
 

@@ -61,12 +61,17 @@ pub fn Brush.polygon(self, points: [Vector], color: Str) {
   @pen.fill()
 }
 
-pub fn Brush.label(self, center: Vector, text: Str, color: Str, size: Int = 12) {
+pub fn Brush.label(self, center: Vector, text: Str, ink: Ink, opacity: F64, size: Int = 12) {
   at = @camera.to_screen(center)
   @pen.font = "600 {size}px system-ui, sans-serif"
   @pen.text_align = :center
   @pen.text_baseline = :middle
-  @pen.fill_style = color
+
+  // A dark edge keeps the words legible where a trail runs under them.
+  @pen.stroke_style = Ink.night.at(0.8 * opacity)
+  @pen.line_width = 4
+  @pen.stroke_text(text, at.x, at.y)
+  @pen.fill_style = ink.at(opacity)
   @pen.fill_text(text, at.x, at.y)
 }
 

@@ -1,5 +1,6 @@
 // One whole frame of the picture.
 import ../rules/flight { Shot }
+import ../rules/pairing { Pair }
 import ../rules/range { Mass }
 import ../rules/replay { Replay }
 import ./backdrop
@@ -7,22 +8,56 @@ import ./balls
 import ./brush { Brush }
 import ./machine
 import ./markers
+import ./rocks
+import ./trails
+
+// While the range is dark, a scene has no asteroids in it, so nothing that's painted can give one
+// away but the balls.
+pub type Lighting =
+  | dark(guess: List<Mass>, selected: Int?)
+  | lit(pairs: List<Pair>, light: F64, singled_out: Int?)
 
 // `time` is how far the volley has got, in ticks.
-pub data Scene {
-  shots: List<Shot>,
-  replays: List<Replay>,
-  time: F64,
-  markers: List<Mass>,
-  selected: Int?,
-}
+pub data Scene { shots: List<Shot>, replays: List<Replay>, time: F64, lighting: Lighting }
 
 pub fn paint(brush: Brush, scene: Scene) {
   backdrop.paint_stars(brush)
   backdrop.paint_fairway(brush)
-  backdrop.paint_grid(brush, scene.markers)
   machine.paint_machine(brush, scene.shots, scene.time)
-  markers.paint_markers(brush, scene.markers, scene.selected)
-  if not scene.markers.is_empty() { balls.paint_ghosts(brush, scene.replays, scene.time) }
+  match scene.lighting {
+    :dark(guess, selected) => paint_dark(brush, scene, guess, selected)
+    :lit(pairs, light, singled_out) => paint_lit(brush, scene, pairs, light, singled_out)
+  }
+
   balls.paint_balls(brush, scene.replays, scene.time)
 }
+
+fn paint_dark(brush: Brush, scene: Scene, guess: [Mass], selected: Int?) {
+  backdrop.paint_grid(brush, guess)
+  markers.paint_markers(brush, guess, selected)
+  if not guess.is_empty() { balls.paint_ghosts(brush, scene.replays, scene.time) }
+}
+
+fn paint_lit(brush: Brush, scene: Scene, pairs: [Pair], light: F64, singled_out: Int?) {
+  backdrop.paint_grid(brush, pairs.map(pair => between(pair, light)))
+  for pair in pairs { rocks.paint_rock(brush, pair.asteroid, light) }
+  trails.paint_trails(brush, scene.replays, scene.time, singled_out)
+  for index, pair in pairs {
+    rocks.paint_pairing(brush, pair, light)
+    markers.paint_marker(brush, index, pair.marker)
+  }
+
+  balls.paint_ghosts(brush, scene.replays, scene.time)
+}
+
+// As the lights come up, the dent in the grid slides from the marker to the asteroid.
+fn between(pair: Pair, share: F64) -> Mass {
+  (from, to) = (pair.marker, pair.asteroid)
+  Mass {
+    x: mix(from.x, to.x, share),
+    y: mix(from.y, to.y, share),
+    weight: mix(from.weight, to.weight, share),
+  }
+}
+
+fn mix(from: Int, to: Int, share: F64) -> Int { from + (F64(to - from) * share).to_int_clamped() }

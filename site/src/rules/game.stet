@@ -26,6 +26,7 @@ pub Game is Json
 pub fn Game.new(number: CourseNumber) -> Game { Game { course: number } }
 
 pub fn Game.is_locked(self) -> Bool { @card.size == @hole }
+pub fn Game.hole_score(self) -> Points? { @card.get(@hole - 1) }
 pub fn Game.is_over(self) -> Bool { @card.size == hole_count }
 pub fn Game.is_untouched(self) -> Bool { self == Game(@course) }
 pub fn Game.volleys_left(self) -> Int { volleys_allowed(@hole) - @volleys_used }

@@ -2,8 +2,8 @@
 import ./flight { Flight, Shot, fly }
 import ./range { Mass }
 
-// Two balls have parted company once they're more than this many yards apart.
-pub const parting_gap = 15.0
+// Two balls have parted company once they're more than a ball's width apart, in yards.
+pub const parting_gap = 10.0
 
 // One shot's two flights. `parting` is the first tick at which they've parted, if they ever do.
 pub data Replay { real: Flight, guessed: Flight, parting: Int? }

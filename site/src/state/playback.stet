@@ -15,6 +15,7 @@ pub live duration = volley.duration(@replays)
 var clock: F64? = none
 pub var is_running = false
 pub live time = min(@clock else @duration, @duration)
+pub live percent = @time / @duration * 100.0
 
 pub fn play() {
   @clock = 0.0
@@ -24,6 +25,22 @@ pub fn play() {
 pub fn finish() {
   @clock = none
   @is_running = false
+}
+
+pub fn toggle() {
+  if @clock is none { play() } else { @is_running = not @is_running }
+}
+
+pub fn seek(to_percent: F64) {
+  @clock = if to_percent < 100.0 { @duration * to_percent / 100.0 } else { none }
+  @is_running = false
+}
+
+// A replay that ran on into the next hole would be a free volley there.
+task stop_between_holes {
+  restart on session.course_number, session.hole
+
+  finish()
 }
 
 task run_clock {

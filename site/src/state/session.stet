@@ -9,11 +9,13 @@ live saved = storage.slot("game", Game(1))
 pub live current = @saved.value
 
 // These two are apart so that the round is laid out again only when one of them changes.
-live course_number = @current.course
-live hole = @current.hole
+pub live course_number = @current.course
+pub live hole = @current.hole
 pub live round = round_at(@course_number, @hole)
 
 pub fn start(number: CourseNumber) { @saved.set(Game(number)) }
 pub fn use_volley() -> Bool { @saved.change(it => it.use_volley()) }
 pub fn put_marker(index: Int, marker: Mass) { @saved.change(it => it.put_marker(index, marker)) }
 pub fn remove_marker(index: Int) { @saved.change(it => it.remove_marker(index)) }
+pub fn lock_in() -> Bool { @saved.change(it => it.lock_in()) }
+pub fn next_hole() { @saved.change(it => it.next_hole()) }

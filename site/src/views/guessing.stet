@@ -25,13 +25,20 @@ pub view Guessing() {
       }
     }
   </ul>
+  <button
+    class="lock onward"
+    disabled={not session.current.can_lock_in()}
+    on.click={moves.lock_in()}
+  >
+    <Icon name={icons.lock}/>"Lock in my guess"
+  </button>
 }
 
 view Volleys() {
   live left = session.current.volleys_left()
 
   <div class="volleys">
-    <button class="hit" disabled={not moves.can_hit} on.click={moves.hit()}>
+    <button id="hit" class="hit" disabled={not moves.can_hit} on.click={moves.hit()}>
       <Icon name={icons.play}/>"Hit the balls"
     </button>
     <p>

@@ -2,11 +2,12 @@
 import browser
 import ../paint/brush { Brush }
 import ../paint/camera { Camera }
-import ../paint/scene { Scene }
+import ../paint/scene { Lighting, Scene }
 import ../rules/grip
 import ../rules/vector { Vector }
 import ../state/guess
 import ../state/playback
+import ../state/answer
 import ../state/session
 
 // How many pixels a press may miss a knob by.
@@ -76,11 +77,11 @@ fn wipe(canvas: HTMLCanvasElement, pen: CanvasRenderingContext2D, camera: Camera
 }
 
 fn current_scene() -> Scene {
-  Scene {
-    shots: session.round.shots,
-    replays: playback.replays,
-    time: playback.time,
-    markers: guess.markers,
-    selected: guess.selected,
+  lighting: Lighting = if session.current.is_locked() {
+    :lit(answer.pairs, answer.light, answer.singled_out)
+  } else {
+    :dark(guess.markers, guess.selected)
   }
+
+  Scene { shots: session.round.shots, replays: playback.replays, time: playback.time, lighting }
 }

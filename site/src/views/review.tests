@@ -1,0 +1,116 @@
+import test_tabs { BrowserTab, css, wait }
+import ../helpers { click_range, color_on_range, game_after, guessed, is_gold, resume }
+import ../rules/flight { fly }
+import ../rules/game { Game }
+import ../rules/range { Mass }
+import ../rules/vector { Vector }
+
+with test_tabs
+
+// On course 42, the first hole has this asteroid.
+const first_asteroid = Mass { x: 717, y: 300, weight: 68 }
+
+// The first hole, locked in with a marker that's 100 yards short and to the left.
+fn missed_first_hole() -> Game {
+  var missed = guessed([], [(-80, -60, 0)])
+  expect missed.lock_in()
+  missed
+}
+
+fn is_pink(tab: BrowserTab, point: Vector) -> Bool {
+  color = color_on_range(tab, point)
+  color.a > 200 and color.r > 240 and color.g < 130
+}
+
+test "each marker is scored against its own asteroid, whatever order they were placed in" {
+  tab = resume(guessed([50, 50, 50, 50, 50, 50], [(12, -5, 4), (-40, 30, -10), (0, 0, 0)]))
+  tab.click("Lock in my guess")
+
+  // These are 147/160 × 56/60, 110/160 × 50/60, and all of it.
+  expect tab.texts(css(".pairs li")) == [
+    "A 13 yd off 85 points Guessed 59, was 55 Mt",
+    "B 50 yd off 57 points Guessed 41, was 51 Mt",
+    "C Dead center 100 points Guessed 84, was 84 Mt",
+  ]
+  expect tab.texts(css("#verdict > *")) == ["Hole 7 of 9", "Birdie −1", "80 of 100 points"]
+}
+
+test "a guess can't be locked in while a marker is missing" {
+  tab = resume(game_after([50, 50]))
+  tab.click("Add marker A")
+  expect tab.is_disabled("Lock in my guess")
+  tab.click("Add marker B")
+  expect tab.is_enabled("Lock in my guess")
+}
+
+test "an asteroid can't be seen until the guess is locked in, and the next one is dark again" {
+  set_time_limit(120s)
+  spot = first_asteroid.center() + Vector { x: 8.0, y: 8.0 }
+  tab = resume(Game(42))
+  click_range(tab, 200.0, 100.0)
+  wait(200ms)
+  expect color_on_range(tab, spot).a < 30
+  tab.click("Lock in my guess")
+  wait(1500ms)
+  expect color_on_range(tab, spot).a == 255
+  tab.click("Next hole")
+  wait(200ms)
+  expect color_on_range(tab, Vector { x: 456.0, y: 413.0 }).a < 30
+  expect tab.is_visible("3 volleys left") and tab.is_enabled("Hit the balls")
+}
+
+test "a double click on Lock in doesn't skip the replay, and the markers are then fixed" {
+  tab = resume(guessed([], [(0, 0, 0)]))
+  tab.double_click("Lock in my guess")
+  click_range(tab, 100.0, 100.0)
+  tab.reload()
+  expect tab.texts(css("#verdict > *")) == ["Hole 1 of 9", "Hole in one −3", "100 of 100 points"]
+  expect tab.count(css(".shots button"), showing: "Stays together") == 4
+}
+
+test "the replay draws both flights of each shot, and marks and lists where they part" {
+  set_time_limit(120s)
+  missed = missed_first_hole()
+  tab = resume(missed)
+  for index, shot in course.round_at(42, 1).shots {
+    (real, ghost) = (fly(shot, [first_asteroid]), fly(shot, missed.markers))
+    var tick = 0
+    while real.at(tick).distance_to(ghost.at(tick)) <= 10.0 { tick += 1 }
+    yards = real.at(tick).x.to_fixed(0)
+    tab.click("{index + 1} Parts at {yards} yd")
+    wait(200ms)
+    expect is_pink(tab, real.at(tick))
+    expect is_gold(tab, real.at(real.last_tick() - 4))
+    expect ghost.points[ghost.last_tick() - 8..].any(point => {
+      color = color_on_range(tab, point)
+      color.a > 150 and color.b > 240 and color.r < 130
+    })
+  }
+}
+
+test "picking out a shot dims the others, until it's pressed again" {
+  point = fly(course.round_at(42, 1).shots[0], [first_asteroid]).at(200)
+  tab = resume(missed_first_hole())
+  for is_bright in [false, true] {
+    tab.click(css(".shots button:nth-child(2)"))
+    wait(200ms)
+    expect is_gold(tab, point) == is_bright
+  }
+}
+
+test "the replay can be wound back, played and paused" {
+  set_time_limit(120s)
+  point = fly(course.round_at(42, 1).shots[0], [first_asteroid]).at(200)
+  tab = resume(missed_first_hole())
+  expect is_gold(tab, point)
+  tab.type("Replay position", "10")
+  wait(200ms)
+  expect not is_gold(tab, point)
+  tab.click("Play the replay")
+  wait(1s)
+  tab.click("Pause the replay")
+  paused_at = tab.value("Replay position")
+  expect 17.0 < (paused_at.to_float() else 0.0) < 26.0
+  wait(1s)
+  expect tab.value("Replay position") == paused_at
+}
