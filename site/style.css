@@ -13,6 +13,13 @@
   --edge: #2a3160;
   --dim: #a3acd6;
   --radius: 10px;
+  --background: var(--night);
+  --card: var(--panel);
+  --popover: var(--panel);
+  --muted: var(--raised);
+  --secondary: var(--raised);
+  --accent: var(--edge);
+  --border: var(--edge);
 }
 
 body { background: var(--night) }
@@ -139,7 +146,6 @@ canvas.editable.grabbable:active { cursor: grabbing }
 
 .verdict { outline: 0 }
 .verdict h2 { color: var(--grade); font-size: 2rem; line-height: 1.2 }
-.verdict h2 span { font-weight: 400 }
 .verdict .points { color: var(--foreground) }
 .grade-hole_in_one, .grade-eagle { --grade: var(--real) }
 .grade-birdie { --grade: #60e8b0 }
@@ -175,6 +181,30 @@ canvas.editable.grabbable:active { cursor: grabbing }
 .shots b { margin-right: 0.2rem; color: var(--real) }
 .shots [aria-pressed="true"] { border-color: var(--real); background: var(--raised) }
 
+/* The scorecard */
+
+.strip { display: flex; align-items: center; gap: 0.3rem; width: auto; font-size: 0.8rem }
+
+.strip .hole {
+  display: grid;
+  place-items: center;
+  width: 1.8rem;
+  height: 1.8rem;
+  border: 1px solid var(--edge);
+  border-radius: 50%;
+  color: var(--dim);
+}
+
+.strip .current { border: 2px solid var(--foreground); color: var(--foreground) }
+.strip .played { border: 0; background: var(--grade); color: var(--night); font-weight: 700 }
+.strip .total { min-width: 2.4rem; font-size: 1.15rem; text-align: center }
+.result { color: var(--grade) }
+
+dialog.notice { width: min(26rem, 100vw - 1rem) }
+.notice > header { display: flex; align-items: start; justify-content: space-between; margin-bottom: 0.75rem }
+.notice > header :is(h2, p) { margin: 0 }
+.notice > header h2 { font-size: 1.5rem }
+
 /* On a tall screen the panel goes below the range, and scrolls under it. */
 @media (max-aspect-ratio: 1), (max-width: 36rem) {
   .game { height: auto; min-height: 100dvh }
@@ -184,5 +214,7 @@ canvas.editable.grabbable:active { cursor: grabbing }
   .panel { flex: 1; gap: 0.75rem; padding: 0.75rem; overflow: visible; border: 0 }
   .panel * { scroll-margin-top: calc(var(--stage) + 4rem) }
   .panel h2 { font-size: 1.2rem }
+  .strip { order: 1; flex-basis: 100%; justify-content: space-between; gap: 0 }
+  .strip .hole { width: 1.55rem; height: 1.55rem; font-size: 0.75rem }
   .volleys { grid-template-columns: 1fr auto; gap: 0.75rem }
 }

@@ -1,13 +1,19 @@
 // Find the Dark Asteroid: watch golf balls curve through empty space, and mark what bent them.
+import widgets/dialog
+import widgets/toasts
+import widgets/tooltips
 import ./state/session
+import ./state/sheets
 import ./views/guessing { Guessing }
 import ./views/review { Review }
+import ./views/scorecard { ScoreStrip, Scorecard }
 import ./views/stage { Stage }
 
 view Page() {
   <div class="game dark">
     <header>
       <h1>"Find the " <em>"Dark Asteroid"</em></h1>
+      <ScoreStrip/>
     </header>
     <main>
       <Stage/>
@@ -19,5 +25,9 @@ view Page() {
         }
       </section>
     </main>
+    if sheets.shown == :scorecard { <Scorecard/> }
+    <dialog.ConfirmDialog/>
+    <toasts.ToastList/>
+    <tooltips.Tooltips/>
   </div>
 }

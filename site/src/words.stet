@@ -1,6 +1,9 @@
 // How the page puts things into words.
+import ./rules/course { hole_count }
+import ./rules/game { Game }
 import ./rules/pairing { Pair }
 import ./rules/range { Mass }
+import ./rules/scoring { Grade, Points, grade_of, total_to_par }
 
 pub fn letter(index: Int) -> Str { ["A", "B", "C"][index] }
 
@@ -24,6 +27,47 @@ pub fn to_par(strokes: Int) -> Text {
   if strokes == 0 { "E" } else if strokes < 0 { "−{-strokes}" } else { "+{strokes}" }
 }
 
+pub fn result(grade: Grade) -> Text {
+  if grade == :par { grade.title } else { "{grade.title} {to_par(grade.to_par)}" }
+}
+
+pub fn standing(card: [Points]) -> Text {
+  if card.is_empty() { return "No holes played yet" }
+  strokes = total_to_par(card)
+  score = if strokes == 0 {
+    "Even par"
+  } else if strokes < 0 {
+    "{-strokes} under par"
+  } else {
+    "{strokes} over par"
+  }
+
+  if card.size == hole_count {
+    "You finished {score.lower_ascii()}"
+  } else {
+    "{score} after {card.size.with_noun("hole", "holes")}"
+  }
+}
+
+table emoji(grade: Grade) -> Str {
+  :hole_in_one  => "🌟"
+  :eagle        => "🟡"
+  :birdie       => "🟢"
+  :par          => "⚪"
+  :bogey        => "🟣"
+  :double_bogey => "⚫"
+}
+
+// A card to send to a friend, which gives away nothing about the holes.
+pub fn boast(playing: Game) -> Text {
+  title = "Find the Dark Asteroid, course {playing.course}"
+  if playing.card.is_empty() { return title }
+  marks = playing.card.map(points => Text(emoji(grade_of(points)))).join("")
+  "{title}\n{marks} {to_par(total_to_par(playing.card))}"
+}
+
+expect standing([]) == "No holes played yet" and standing([60]) == "Even par after 1 hole"
+expect standing([30, 0]) == "3 over par after 2 holes"
 expect [to_par(-3), to_par(0), to_par(2)] == ["−3", "E", "+2"]
 expect place(Mass { x: 410, y: 280, weight: 50 }) == "410 yd out, 20 left"
 expect place(Mass { x: 0, y: 600, weight: 50 }) == "0 yd out, 300 right"

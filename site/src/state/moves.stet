@@ -3,6 +3,7 @@ import ./guess
 import ./playback
 import ./answer
 import ./session
+import ./sheets
 
 pub live can_hit =
   not session.current.is_locked() and session.current.volleys_left() > 0 and not playback.is_running
@@ -23,7 +24,12 @@ pub fn toggle_replay() {
   if session.current.is_locked() { playback.toggle() }
 }
 
-pub fn next_hole() {
-  session.next_hole()
-  Window.focus("hit")
+// After the last hole, what comes next is the scorecard.
+pub fn go_on() {
+  if session.current.is_over() {
+    sheets.open(:scorecard)
+  } else if session.current.is_locked() {
+    session.next_hole()
+    Window.focus("hit")
+  }
 }

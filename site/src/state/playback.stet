@@ -4,6 +4,7 @@ import ../rules/replay { replay_all }
 import ../rules/volley
 import ./guess
 import ./session
+import ./sheets
 
 // A hidden tab gets no frames, so a longer gap than this counts as a pause.
 const longest_frame_ms = 200.0
@@ -43,8 +44,9 @@ task stop_between_holes {
   finish()
 }
 
+// The balls wait while a dialog covers them.
 task run_clock {
-  run while @is_running
+  run while @is_running and sheets.shown is none
 
   var last_frame = await Window.next_frame()
   loop {

@@ -14,9 +14,7 @@ pub view Review(score: Points) {
 
   <hgroup id="verdict" class="verdict" tabindex="-1">
     <p class="eyebrow">"Hole {session.hole} of {course.hole_count}"</p>
-    <h2 class="grade-{@grade.name}">
-      "{@grade.title} " <span>{words.to_par(@grade.to_par)}</span>
-    </h2>
+    <h2 class="grade-{@grade.name}">{words.result(@grade)}</h2>
     <p class="points">"{score} of 100 points"</p>
   </hgroup>
   <ul class="markers pairs">
@@ -24,8 +22,9 @@ pub view Review(score: Points) {
   </ul>
   <ReplayControls/>
   <Shots/>
-  <button class="hit onward" on.click={moves.next_hole()}>
-    "Next hole"<Icon name={icons.arrow_right}/>
+  <button class="hit onward" on.click={moves.go_on()}>
+    if session.current.is_over() { "See my scorecard" } else { "Next hole" }
+    <Icon name={icons.arrow_right}/>
   </button>
 }
 

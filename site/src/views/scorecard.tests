@@ -1,0 +1,83 @@
+import json
+import test_tabs { css, open_tab, wait }
+import ../helpers { game_after, guessed, resume, whole_volley }
+import ../rules/game { Game }
+
+with test_tabs
+
+const eight_holes: List<Int> = [96, 88, 70, 69, 49, 3, 85, 72]
+
+fn saved_game(tab: test_tabs.BrowserTab) -> Game {
+  json.decode<Game>(tab.stored(:local, "game") else "")
+}
+
+test "the strip has each hole's result and their total" {
+  tab = resume(game_after([96, 30, 55]))
+  expect tab.texts(css(".strip > *")) == ["−3", "+1", "E", "4", "5", "6", "7", "8", "9", "−2"]
+  expect tab.texts(css(".strip .current")) == ["4"]
+}
+
+test "the last hole leads to the whole card, which can be copied, and then to a new course" {
+  tab = resume(guessed(eight_holes, [(0, 0, 0), (0, 0, 0), (0, 0, 0)]))
+  tab.click("Lock in my guess")
+  tab.click("Pause the replay")
+  tab.click("See my scorecard")
+  expect tab.texts(css("dialog h2")) == ["You finished 9 under par"]
+  expect tab.texts(css("tbody tr")) == [
+    "1 96 Hole in one −3",
+    "2 88 Eagle −2",
+    "3 70 Birdie −1",
+    "4 69 Par",
+    "5 49 Bogey +1",
+    "6 3 Double bogey +2",
+    "7 85 Eagle −2",
+    "8 72 Birdie −1",
+    "9 100 Hole in one −3",
+  ]
+
+  tab.click("Copy a challenge")
+  copied = tab.copied() else ""
+  expect copied.starts_with("Find the Dark Asteroid, course 42\n🌟🟡🟢⚪🟣⚫🟡🟢🌟 −9\nhttp")
+  expect copied.ends_with("/?course=42")
+  tab.click("New course")
+  expect tab.is_visible("Hole 1 of 9") and tab.count(css("dialog")) == 0
+  expect saved_game(tab).is_untouched() and saved_game(tab).course != 42
+}
+
+test "a card that's half played isn't thrown away without asking" {
+  tab = resume(game_after([96]))
+  tab.click("Scorecard")
+  tab.click("New course")
+  tab.click("Keep playing")
+  expect saved_game(tab) == game_after([96])
+  tab.click("New course")
+  tab.click("Give up this card")
+  expect saved_game(tab).is_untouched()
+}
+
+test "a link opens its course, once the player agrees to leave their own" {
+  tab = resume(game_after([96]))
+  tab.visit("/?course=7")
+  tab.click("Keep playing")
+  expect saved_game(tab) == game_after([96]) and tab.address() == "/"
+  tab.visit("/?course=7")
+  tab.click("Give up this card")
+  expect saved_game(tab) == Game(7)
+}
+
+test "a link to the course that's being played, or to none, changes nothing" {
+  tab = resume(game_after([96]))
+  for number in ["42", "0", "10000", "moon"] {
+    tab.visit("/?course={number}")
+    expect tab.count(css("dialog")) == 0 and saved_game(tab) == game_after([96])
+  }
+}
+
+test "a volley waits while the scorecard covers it" {
+  tab = resume(Game(42))
+  tab.click("Hit the balls")
+  tab.click("Scorecard")
+  wait(whole_volley)
+  tab.click("Close")
+  expect tab.is_disabled("Hit the balls")
+}
