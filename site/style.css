@@ -32,7 +32,8 @@ body { background: var(--night) }
   display: flex;
   align-items: center;
   gap: 0.5rem 1.5rem;
-  padding: 0.6rem 1.25rem;
+  min-height: 3.25rem;
+  padding: 0 1.25rem;
   border-bottom: 1px solid var(--edge);
   background: var(--panel);
 }
@@ -84,7 +85,28 @@ main { display: grid; grid-template: minmax(0, 1fr) / minmax(0, 1fr) 21rem }
 
 .onward { margin-top: auto }
 
+/* The first screen */
+
+.lessons { display: grid; gap: 0.5rem; margin: 0; padding: 0; list-style: none; counter-reset: lesson }
+
+.lessons li {
+  margin: 0;
+  padding: 0.7rem 0.9rem;
+  border: 1px solid transparent;
+  border-radius: var(--radius);
+  color: var(--dim);
+  transition: background 0.4s, border-color 0.4s, color 0.4s;
+}
+
+.lessons .current { border-color: var(--edge); background: var(--raised); color: var(--foreground) }
+.lessons b { display: block; color: var(--real); font-size: 1.05rem }
+.lessons b::before { counter-increment: lesson; content: counter(lesson) ". " }
+
 /* Guessing */
+
+/* It has room for its longest text, so that the sliders below it never move. */
+.advice { display: flex; align-items: center; min-height: 3lh; color: #dde2fb }
+
 
 .volleys { display: grid; gap: 0.5rem }
 .volleys p { display: flex; align-items: center; gap: 0.4rem; color: var(--dim); font-size: 0.875rem }
@@ -208,12 +230,13 @@ dialog.notice { width: min(26rem, 100vw - 1rem) }
 /* On a tall screen the panel goes below the range, and scrolls under it. */
 @media (max-aspect-ratio: 1), (max-width: 36rem) {
   .game { height: auto; min-height: 100dvh }
-  .game > header { flex-wrap: wrap; padding: 0.4rem 0.75rem; column-gap: 0.25rem }
-  main { --stage: min(140vw, 60svh); display: flex; flex-direction: column }
+  .game > header { flex-wrap: wrap; row-gap: 0.1rem; padding: 0.4rem 0.75rem; column-gap: 0.25rem }
+  main { --stage: min(140vw, 64svh); display: flex; flex-direction: column }
   .stage { position: sticky; top: 0; z-index: 1; height: var(--stage); border-bottom: 1px solid var(--edge) }
   .panel { flex: 1; gap: 0.75rem; padding: 0.75rem; overflow: visible; border: 0 }
   .panel * { scroll-margin-top: calc(var(--stage) + 4rem) }
   .panel h2 { font-size: 1.2rem }
+  .advice { min-height: 2lh; font-size: 0.8rem }
   .strip { order: 1; flex-basis: 100%; justify-content: space-between; gap: 0 }
   .strip .hole { width: 1.55rem; height: 1.55rem; font-size: 0.75rem }
   .volleys { grid-template-columns: 1fr auto; gap: 0.75rem }

@@ -5,6 +5,7 @@ import widgets/tooltips
 import ./state/session
 import ./state/sheets
 import ./views/guessing { Guessing }
+import ./views/intro { Intro }
 import ./views/review { Review }
 import ./views/scorecard { ScoreStrip, Scorecard }
 import ./views/stage { Stage }
@@ -13,12 +14,14 @@ view Page() {
   <div class="game dark">
     <header>
       <h1>"Find the " <em>"Dark Asteroid"</em></h1>
-      <ScoreStrip/>
+      if session.has_begun { <ScoreStrip/> }
     </header>
     <main>
       <Stage/>
       <section class="panel" aria-label="Controls">
-        if session.current.hole_score() is some(score) {
+        if not session.has_begun {
+          <Intro/>
+        } else if session.current.hole_score() is some(score) {
           <Review score={score}/>
         } else {
           <Guessing/>

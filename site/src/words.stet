@@ -14,6 +14,23 @@ pub fn place(mass: Mass) -> Text {
   "{mass.x} yd out, {side}"
 }
 
+// What a caddie would say to do next, while the asteroids are still dark.
+pub fn advice(playing: Game, is_in_flight: Bool) -> Str {
+  if is_in_flight and playing.markers.is_empty() {
+    "Follow one ball. It turns toward an asteroid, and is fastest where it's nearest."
+  } else if is_in_flight {
+    "The blue rings fly past your markers. Drag and size those until each ring stays on its ball."
+  } else if playing.volleys_used == 0 {
+    "Hit the balls, and watch where they swerve. Every volley on a hole is the same."
+  } else if playing.markers_left() > 0 {
+    "Press the range where you think an asteroid is. Pull the marker's knob to set its weight."
+  } else if playing.volleys_left() > 0 {
+    "Hit the balls again to try out your guess, or lock it in. Volleys cost no points."
+  } else {
+    "That was the last volley. Make any last changes, and lock in your guess."
+  }
+}
+
 pub fn miss(pair: Pair) -> Text {
   if pair.yards_apart() == 0 { "Dead center" } else { "{pair.yards_apart()} yd off" }
 }

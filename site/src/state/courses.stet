@@ -10,10 +10,22 @@ import ./session
 import ./sheets
 
 // A link such as /?course=42 invites the player to that course.
+pub live invitation = read_course(router.query("course"))
+
+fn read_course(text: Text?) -> CourseNumber? { CourseNumber.of(try text?.to_int()) }
+
+// A new player sees the first screen before the course that they're invited to.
 task follow_invitation {
-  number = CourseNumber.of(router.query("course")?.to_int() else return) else return
+  number = @invitation else return
+  if not session.has_begun { return }
   if number != session.course_number and await may_leave("Play course {number}?") { begin(number) }
   router.replace("/")
+}
+
+pub fn tee_off() {
+  begin(@invitation else (1 + Random.below(course_count)))
+  router.replace("/")
+  Window.focus("hit")
 }
 
 pub action start_another() {

@@ -52,7 +52,8 @@ pub fn remove(index: Int) {
 }
 
 pub fn press(pointer: Int, point: Vector, leeway: F64) {
-  if session.current.is_locked() or @drag is some(held) and held.pointer != pointer { return }
+  if not session.is_guessing { return }
+  if @drag is some(held) and held.pointer != pointer { return }
   cancel_drag()
   taken = grip_at(@markers, point, leeway) else (grip_in_the_open(point) else return)
   @drag = Drag { pointer, grip: taken, marker: taken.marker }

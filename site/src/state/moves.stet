@@ -6,7 +6,7 @@ import ./session
 import ./sheets
 
 pub live can_hit =
-  not session.current.is_locked() and session.current.volleys_left() > 0 and not playback.is_running
+  session.is_guessing and session.current.volleys_left() > 0 and not playback.is_running
 
 pub fn hit() {
   if @can_hit and session.use_volley() { playback.play() }

@@ -6,7 +6,9 @@ import ../rules/range { Mass }
 
 live saved = storage.slot("game", Game(1))
 
+pub live has_begun = @saved.found is not none
 pub live current = @saved.value
+pub live is_guessing = @has_begun and not @current.is_locked()
 
 // These two are apart so that the round is laid out again only when one of them changes.
 pub live course_number = @current.course

@@ -5,6 +5,7 @@ import ../rules/game { volleys_allowed }
 import ../rules/range { Mass }
 import ../state/guess
 import ../state/moves
+import ../state/playback
 import ../state/session
 import ../words
 
@@ -16,6 +17,7 @@ pub view Guessing() {
     <h2>"Find {asteroid_count(@hole).with_noun("dark asteroid", "dark asteroids")}"</h2>
   </hgroup>
   <Volleys/>
+  <p class="advice" role="status">{words.advice(session.current, playback.is_running)}</p>
   <ul class="markers">
     for index in 0..asteroid_count(@hole) {
       if guess.markers.get(index) is some(marker) {

@@ -1,7 +1,8 @@
 import json
-import test_tabs { BrowserTab, css, open_tab, wait }
+import test_tabs { BrowserTab, css, wait }
 import ../helpers {
   canvas, click_range, color_on_range, game_after, marker_cards, pixel_of, point_at, resume,
+  whole_volley,
 }
 import ../rules/flight { fly }
 import ../rules/game { Game }
@@ -98,4 +99,25 @@ test "a ghost ball flies through the marker's pull" {
   })
 
   expect glows[9..16].has(true) and not glows[19]
+}
+
+test "the advice follows the hole along" {
+  set_time_limit(120s)
+  tab = resume(Game(42))
+  tab.set_frame_rate(5)
+  advice = css(".advice")
+  expect tab.has_text(advice, "Hit the balls, and watch")
+  tab.click("Hit the balls")
+  expect tab.has_text(advice, "Follow one ball")
+  wait(whole_volley)
+  expect tab.has_text(advice, "Press the range")
+  tab.click("Add marker A")
+  for _ in 0..2 {
+    expect tab.has_text(advice, "Hit the balls again")
+    tab.click("Hit the balls")
+    expect tab.has_text(advice, "The blue rings")
+    wait(whole_volley)
+  }
+
+  expect tab.has_text(advice, "That was the last volley")
 }

@@ -2,6 +2,7 @@
 import browser
 import ../paint/brush { Brush }
 import ../paint/camera { Camera }
+import ../paint/demo
 import ../paint/scene { Lighting, Scene }
 import ../rules/grip
 import ../rules/vector { Vector }
@@ -9,6 +10,7 @@ import ../state/guess
 import ../state/playback
 import ../state/answer
 import ../state/session
+import ../state/welcome
 
 // How many pixels a press may miss a knob by.
 const mouse_leeway = 12.0
@@ -29,7 +31,7 @@ pub view Stage() {
       id="range"
       role="img"
       aria-label="The driving range"
-      class.editable={not session.current.is_locked()}
+      class.editable={session.is_guessing}
       class.grabbable={@is_over_marker}
       on.pointerdown={
         if event.button == 0 { guess.press(event.id, point_of(event), leeway_of(event)) }
@@ -77,6 +79,7 @@ fn wipe(canvas: HTMLCanvasElement, pen: CanvasRenderingContext2D, camera: Camera
 }
 
 fn current_scene() -> Scene {
+  if not session.has_begun { return demo.scene_at(welcome.time) }
   lighting: Lighting = if session.current.is_locked() {
     :lit(answer.pairs, answer.light, answer.singled_out)
   } else {

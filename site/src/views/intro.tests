@@ -1,0 +1,45 @@
+import json
+import test_tabs { css, open_blank_tab, open_tab, wait }
+import ../helpers { click_range, marker_cards }
+import ../rules/game { Game }
+
+with test_tabs
+
+test "the first screen shows each step in turn, and starts no game until Tee off" {
+  tab = open_tab("/")
+  tab.set_frame_rate(1)
+  for (pause, step) in [(1s, "Watch"), (5s, "Mark"), (5s, "Compare"), (10s, "Watch")] {
+    wait(pause)
+    expect tab.texts(css(".lessons .current b")) == [step]
+  }
+
+  click_range(tab, 300.0, 300.0)
+  expect tab.stored(:local, "game") is none
+  tab.click("Tee off")
+  expect tab.is_visible("Find 1 dark asteroid") and tab.is_focused("Hit the balls")
+}
+
+test "a new player who follows a link plays its course" {
+  tab = open_tab("/?course=42")
+  expect tab.is_visible("You're challenged to course 42")
+  tab.click("Tee off")
+  expect tab.stored(:local, "game") == json.encode(Game(42)) and tab.address() == "/"
+}
+
+test "a saved game that can't be read leads back to the first screen" {
+  tab = open_blank_tab()
+  tab.store(:local, "game", `{"course":42,"hole":12}`)
+  tab.visit("/")
+  tab.click("Tee off")
+  expect tab.is_visible("Hole 1 of 9")
+}
+
+test "the game can be played when nothing can be saved" {
+  tab = open_tab("/?course=42")
+  tab.set_storage_full(true)
+  tab.click("Tee off")
+  click_range(tab, 717.0, 300.0)
+  expect marker_cards(tab) == ["A 717 yd out, center 50 Mt"]
+  tab.click("Lock in my guess")
+  expect tab.is_visible("70 of 100 points")
+}
