@@ -41,6 +41,8 @@ body { background: var(--night) }
 h1 { margin: 0 auto 0 0; font-size: 1.15rem; font-weight: 400; white-space: nowrap }
 h1 em { color: var(--real); font-style: normal; font-weight: 700 }
 
+.tools { display: flex }
+
 main { display: grid; grid-template: minmax(0, 1fr) / minmax(0, 1fr) 21rem }
 
 .stage {
@@ -226,6 +228,15 @@ dialog.notice { width: min(26rem, 100vw - 1rem) }
 .notice > header { display: flex; align-items: start; justify-content: space-between; margin-bottom: 0.75rem }
 .notice > header :is(h2, p) { margin: 0 }
 .notice > header h2 { font-size: 1.5rem }
+
+/* The help */
+
+dialog.notice:has(.grades) { width: min(40rem, 100vw - 1rem) }
+.notice > p { margin: 0.6rem 0; color: #dde2fb }
+.notice h3 { margin: 1.1rem 0 0.4rem }
+.grades { display: grid; grid-template-columns: repeat(auto-fit, minmax(11rem, 1fr)); margin: 0; padding: 0; list-style: none }
+.grades li { margin: 0; color: var(--dim) }
+.notice dl.shortcuts { display: block; columns: 15rem; column-gap: 2rem }
 
 /* On a tall screen the panel goes below the range, and scrolls under it. */
 @media (max-aspect-ratio: 1), (max-width: 36rem) {

@@ -1,20 +1,33 @@
 // Find the Dark Asteroid: watch golf balls curve through empty space, and mark what bent them.
+import icons { Icon }
 import widgets/dialog
 import widgets/toasts
 import widgets/tooltips
 import ./state/session
 import ./state/sheets
 import ./views/guessing { Guessing }
+import ./views/help { Help }
 import ./views/intro { Intro }
+import ./views/keys
 import ./views/review { Review }
 import ./views/scorecard { ScoreStrip, Scorecard }
 import ./views/stage { Stage }
 
 view Page() {
-  <div class="game dark">
+  <div class="game dark" on.keydown={keys.press(event)}>
     <header>
       <h1>"Find the " <em>"Dark Asteroid"</em></h1>
       if session.has_begun { <ScoreStrip/> }
+      <div class="tools">
+        <button
+          class="ghost icon"
+          aria-label="How to play"
+          data-tip="How to play"
+          on.click={sheets.open(:help)}
+        >
+          <Icon name={icons.circle_question_mark}/>
+        </button>
+      </div>
     </header>
     <main>
       <Stage/>
@@ -29,6 +42,7 @@ view Page() {
       </section>
     </main>
     if sheets.shown == :scorecard { <Scorecard/> }
+    if sheets.shown == :help { <Help/> }
     <dialog.ConfirmDialog/>
     <toasts.ToastList/>
     <tooltips.Tooltips/>

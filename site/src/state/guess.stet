@@ -46,6 +46,18 @@ pub fn add() {
   }
 }
 
+pub fn select_next() { select(((@selected else return) + 1) % @markers.size) }
+
+pub fn nudge(by: Vector) {
+  index = @selected else return
+  put(index, grip.moved(@markers[index], by))
+}
+
+pub fn weigh(megatons: Int) {
+  index = @selected else return
+  put(index, grip.heavier(@markers[index], megatons))
+}
+
 pub fn remove(index: Int) {
   cancel_drag()
   session.remove_marker(index)
@@ -79,7 +91,11 @@ pub fn drag_to(pointer: Int, point: Vector) {
 }
 
 pub fn release(pointer: Int) {
-  if @drag is some(held) and held.pointer == pointer { put(held.grip.index, held.marker) }
+  if @drag?.pointer == pointer { let_go() }
+}
+
+pub fn let_go() {
+  if @drag is some(held) { put(held.grip.index, held.marker) }
 }
 
 pub fn interrupt(pointer: Int) {

@@ -13,7 +13,7 @@ pub fn hit() {
 }
 
 pub fn lock_in() {
-  guess.cancel_drag()
+  guess.let_go()
   if not session.lock_in() { return }
   playback.play()
   answer.light_up()

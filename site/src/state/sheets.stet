@@ -1,5 +1,5 @@
 // Which dialog is open over the range, if any.
-pub type Sheet = scorecard
+pub type Sheet = scorecard | help
 
 pub var shown: Sheet? = none
 

@@ -52,6 +52,7 @@ view Volleys() {
   </div>
 }
 
+// The slider keeps the arrow keys to itself, which would otherwise move the marker.
 view MarkerCard(index: Int, marker: Mass) {
   live letter = words.letter(index)
 
@@ -76,6 +77,7 @@ view MarkerCard(index: Int, marker: Mass) {
       max={range.heaviest}
       value={marker.weight}
       on.input={guess.put(index, Mass { ..marker, weight: value })}
+      on.keydown={if event.key.starts_with("Arrow") { event.stop_propagation() }}
     />
     <span class="weight">"{marker.weight} Mt"</span>
   </li>

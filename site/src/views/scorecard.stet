@@ -2,13 +2,13 @@
 import fields { Fields }
 import icons { Icon }
 import extra/data_table
-import widgets/dialog
 import ../rules/course { hole_count }
 import ../rules/scoring { Points, grade_of, total_to_par }
 import ../state/courses
 import ../state/session
 import ../state/sheets
 import ../words
+import ./notice { Notice }
 
 live card = session.current.card
 live total = words.to_par(total_to_par(@card))
@@ -35,22 +35,13 @@ pub view ScoreStrip() {
 pub view Scorecard() {
   live is_over = session.current.is_over()
 
-  <dialog.Dialog class="notice" aria-label="Scorecard" on.close={sheets.close()}>
-    <header>
-      <hgroup>
-        <p class="eyebrow">"Course {session.course_number}"</p>
-        <h2>{words.standing(@card)}</h2>
-      </hgroup>
-      <button class="ghost icon" aria-label="Close" on.click={sheets.close()}>
-        <Icon name={icons.x}/>
-      </button>
-    </header>
+  <Notice label="Scorecard" eyebrow="Course {session.course_number}" title={words.standing(@card)}>
     <Holes/>
     <footer>
       <button on.click={courses.share()}><Icon name={icons.share_2}/>"Copy a challenge"</button>
       <button class.primary={@is_over} on.click={courses.start_another()}>"New course"</button>
     </footer>
-  </dialog.Dialog>
+  </Notice>
 }
 
 data Line { hole: Int, points: Points }

@@ -18,6 +18,9 @@ const finger_leeway = 20.0
 
 data Frame { camera: Camera, density: F64, scene: Scene }
 
+// How the range was fitted to the canvas in the latest frame.
+pub var camera = Camera { width: 0.0, height: 0.0 }
+
 pub view Stage() {
   var is_over_marker = false
 
@@ -60,22 +63,28 @@ fn animate(canvas: HTMLCanvasElement) {
   var painted: Frame? = none
   loop {
     _ = await Window.next_frame()
-    camera = Camera { width: F64(canvas.client_width), height: F64(canvas.client_height) }
-    frame = Frame { camera, density: min(window.device_pixel_ratio, 2.0), scene: current_scene() }
+    @camera = Camera { width: F64(canvas.client_width), height: F64(canvas.client_height) }
+    frame = Frame {
+      camera: @camera,
+      density: min(window.device_pixel_ratio, 2.0),
+      scene: current_scene(),
+    }
+
     if painted == frame { continue }
-    wipe(canvas, pen, camera, frame.density)
-    scene.paint(Brush { pen, camera }, frame.scene)
+    wipe(canvas, pen, frame)
+    scene.paint(Brush { pen, camera: @camera }, frame.scene)
     painted = frame
   }
 }
 
 // Clears the canvas, and gives it a pixel for each of the screen's so that its lines are sharp.
-fn wipe(canvas: HTMLCanvasElement, pen: CanvasRenderingContext2D, camera: Camera, density: F64) {
-  (width, height) = (camera.width * density, camera.height * density)
+fn wipe(canvas: HTMLCanvasElement, pen: CanvasRenderingContext2D, frame: Frame) {
+  (size, density) = (frame.camera, frame.density)
+  (width, height) = (size.width * density, size.height * density)
   if canvas.width != width.to_int_clamped() { canvas.width = width.to_int_clamped() }
   if canvas.height != height.to_int_clamped() { canvas.height = height.to_int_clamped() }
   pen.set_transform(density, 0, 0, density, 0, 0)
-  pen.clear_rect(0, 0, camera.width, camera.height)
+  pen.clear_rect(0, 0, size.width, size.height)
 }
 
 fn current_scene() -> Scene {

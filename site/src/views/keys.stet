@@ -1,0 +1,74 @@
+// The keyboard, with which the whole game can be played.
+import widgets/shortcuts { Command }
+import ../rules/vector { Vector }
+import ../state/guess
+import ../state/moves
+import ../state/session
+import ../state/sheets
+import ./stage
+
+const step_yards = 5.0
+
+pub type Action =
+  | hit
+  | add
+  | select_next
+  | nudge(Vector)
+  | weigh(Int)
+  | remove
+  | cancel_drag
+  | lock_in
+  | toggle_replay
+  | go_on
+  | help
+
+const guessing: List<Command<Action>> = [
+  Command { id: :hit, label: "Hit the balls", keys: "h" },
+  Command { id: :add, label: "Add a marker", keys: "a" },
+  Command { id: :select_next, label: "Select the next marker", keys: "s" },
+  Command { id: :remove, label: "Remove it", keys: "x" },
+  Command { id: :nudge(Vector { x: -1.0 }), label: "Move it left", keys: "left" },
+  Command { id: :nudge(Vector { x: 1.0 }), label: "Move it right", keys: "right" },
+  Command { id: :nudge(Vector { y: -1.0 }), label: "Move it up", keys: "up" },
+  Command { id: :nudge(Vector { y: 1.0 }), label: "Move it down", keys: "down" },
+  Command { id: :weigh(-1), label: "Make it lighter", keys: "," },
+  Command { id: :weigh(1), label: "Make it heavier", keys: "." },
+  Command { id: :cancel_drag, label: "Cancel a drag", keys: "escape" },
+  Command { id: :lock_in, label: "Lock in the guess", keys: "l" },
+]
+
+const reviewing: List<Command<Action>> = [
+  Command { id: :toggle_replay, label: "Play or pause the replay", keys: "r" },
+  Command { id: :go_on, label: "Go to the next hole", keys: "n" },
+]
+
+const anywhere: List<Command<Action>> = [Command { id: :help, label: "Show this help", keys: "?" }]
+
+pub const all = guessing + reviewing + anywhere
+
+live available = if session.is_guessing { guessing + anywhere } else { reviewing + anywhere }
+
+var listener = shortcuts.Listener()
+
+pub fn press(event: KeyEvent) {
+  chosen = @listener.press(event, @available) else return
+
+  // A key that's held down mustn't use up every volley, or remove every marker.
+  if not event.repeat or chosen is :nudge(_) | :weigh(_) { run(chosen) }
+}
+
+fn run(chosen: Action) {
+  match chosen {
+    :hit => moves.hit()
+    :add => guess.add()
+    :select_next => guess.select_next()
+    :nudge(direction) => guess.nudge(stage.camera.direction_on_range(direction) * step_yards)
+    :weigh(megatons) => guess.weigh(megatons)
+    :remove => guess.remove(guess.selected else return)
+    :cancel_drag => guess.cancel_drag()
+    :lock_in => moves.lock_in()
+    :toggle_replay => moves.toggle_replay()
+    :go_on => moves.go_on()
+    :help => sheets.open(:help)
+  }
+}

@@ -1,0 +1,80 @@
+import test_tabs { css, wait }
+import ../helpers { game_after, marker_cards, point_at, resume, whole_volley }
+import ../rules/game { Game }
+
+with test_tabs
+
+test "a hole can be played with the keys alone" {
+  set_time_limit(120s)
+  tab = resume(game_after([50, 50]))
+  for key in ["a", "a", "a", "right", "right", "up", ".", "s", "left", "down", ",", ","] {
+    tab.press(key)
+  }
+
+  expect marker_cards(tab) == ["A 445 yd out, 5 right 48 Mt", "B 460 yd out, 155 left 51 Mt"]
+  tab.press("x")
+  tab.press("l")
+  expect marker_cards(tab) == ["A 460 yd out, 155 left 51 Mt"]
+  for key in ["n", "a", "h", "l", "r"] { tab.press(key) }
+  expect tab.is_visible("Hole 3 of 9") and tab.is_visible("Play the replay")
+  tab.press("n")
+  expect tab.is_visible("Hole 4 of 9") and tab.is_visible("4 volleys left")
+}
+
+test "the arrows follow the screen when the range stands upright" {
+  tab = resume(Game(42))
+  tab.resize(390, 800)
+  wait(200ms)
+  for key in ["a", "up", "up", "left"] { tab.press(key) }
+  expect marker_cards(tab) == ["A 460 yd out, 5 left 50 Mt"]
+}
+
+test "a slider keeps the arrow keys while it has the focus" {
+  tab = resume(Game(42))
+  tab.press("a")
+  tab.press_in("Weight of marker A", "right")
+  expect marker_cards(tab) == ["A 450 yd out, center 51 Mt"]
+}
+
+test "holding a key down uses just one volley" {
+  set_time_limit(120s)
+  tab = resume(Game(42))
+  tab.set_frame_rate(5)
+  tab.key_down("h")
+  wait(whole_volley)
+  tab.key_repeat("h")
+  expect tab.is_visible("2 volleys left") and tab.is_enabled("Hit the balls")
+}
+
+test "Escape cancels a drag" {
+  tab = resume(Game(42))
+  tab.press("a")
+  point_at(tab, 450.0, 300.0)
+  tab.pointer_down()
+  point_at(tab, 700.0, 100.0)
+  tab.press("escape")
+  tab.pointer_up()
+  expect marker_cards(tab) == ["A 450 yd out, center 50 Mt"]
+}
+
+test "locking in during a drag scores the marker where it's seen" {
+  tab = resume(Game(42))
+  tab.press("a")
+  point_at(tab, 450.0, 300.0)
+  tab.pointer_down()
+  point_at(tab, 717.0, 300.0)
+  tab.press("l")
+  point_at(tab, 100.0, 100.0)
+  tab.pointer_up()
+  expect tab.texts(css(".pairs li")) == ["A Dead center 70 points Guessed 50, was 68 Mt"]
+}
+
+test "the help gives the grades, and the keys do nothing behind it" {
+  tab = resume(Game(42))
+  tab.press("?")
+  expect tab.texts(css(".grades li"))[..4]
+    == ["Hole in one −3 from 95", "Eagle −2 from 85", "Birdie −1 from 70", "Par from 50"]
+  tab.press("h")
+  tab.press("escape")
+  expect tab.is_visible("3 volleys left") and tab.count(css("dialog")) == 0
+}
