@@ -5,6 +5,7 @@ import widgets/toasts
 import widgets/tooltips
 import ./state/session
 import ./state/sheets
+import ./state/sounds
 import ./views/guessing { Guessing }
 import ./views/help { Help }
 import ./views/intro { Intro }
@@ -18,16 +19,7 @@ view Page() {
     <header>
       <h1>"Find the " <em>"Dark Asteroid"</em></h1>
       if session.has_begun { <ScoreStrip/> }
-      <div class="tools">
-        <button
-          class="ghost icon"
-          aria-label="How to play"
-          data-tip="How to play"
-          on.click={sheets.open(:help)}
-        >
-          <Icon name={icons.circle_question_mark}/>
-        </button>
-      </div>
+      <Tools/>
     </header>
     <main>
       <Stage/>
@@ -46,5 +38,28 @@ view Page() {
     <dialog.ConfirmDialog/>
     <toasts.ToastList/>
     <tooltips.Tooltips/>
+  </div>
+}
+
+view Tools() {
+  live sound_label = if sounds.is_muted { "Turn the sound on" } else { "Turn the sound off" }
+
+  <div class="tools">
+    <button
+      class="ghost icon"
+      aria-label={@sound_label}
+      data-tip={@sound_label}
+      on.click={sounds.toggle_mute()}
+    >
+      <Icon name={if sounds.is_muted { icons.volume_x } else { icons.volume_2 }}/>
+    </button>
+    <button
+      class="ghost icon"
+      aria-label="How to play"
+      data-tip="How to play"
+      on.click={sheets.open(:help)}
+    >
+      <Icon name={icons.circle_question_mark}/>
+    </button>
   </div>
 }

@@ -47,3 +47,10 @@ test "a volley waits while its tab is hidden" {
   wait(1s)
   expect tab.is_disabled("Hit the balls")
 }
+
+test "the sound stays off once it's been turned off" {
+  tab = resume(Game(42))
+  tab.click("Turn the sound off")
+  tab.reload()
+  expect tab.is_visible("Turn the sound on")
+}

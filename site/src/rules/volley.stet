@@ -24,6 +24,24 @@ pub fn duration(replays: [Replay]) -> F64 {
   last + fading_ticks
 }
 
+// Whether a ball is hit after `from`, and no later than `to`.
+pub fn has_launch(replays: [Replay], from: F64, to: F64) -> Bool {
+  for index in 0..replays.size {
+    if from < launch_time(index) <= to { return true }
+  }
+
+  false
+}
+
+// Whether a shot's two flights part company in that time.
+pub fn has_parting(replays: [Replay], from: F64, to: F64) -> Bool {
+  for index, replay in replays {
+    if replay.parting is some(tick) and from < launch_time(index) + F64(tick) <= to { return true }
+  }
+
+  false
+}
+
 // Where a ball is at this age, which is the time since it was hit.
 pub fn ball_at(flight: Flight, age: F64) -> Vector {
   tick = age.floor().to_int_clamped(0, flight.last_tick())

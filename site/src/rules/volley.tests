@@ -21,3 +21,11 @@ test "a ball moves smoothly between ticks, and shows only once it's hit" {
   expect ball_at(path, 10.5) == Vector { x: 42.0, y: 100.0 }
   expect brightness(path, -0.5) == 0.0 and brightness(path, 0.0) == 1.0
 }
+
+test "each launch and each parting falls in just one frame" {
+  round = round_at(42, 1)
+  replays = replay.replay_all(round.shots, round.asteroids, [])
+  frames = List.filled_by(700, tick => F64(tick))
+  expect frames.filter(at => has_launch(replays, at - 1.0, at)) == [48.0, 96.0, 144.0, 192.0]
+  expect frames.count(at => has_parting(replays, at - 1.0, at)) == 4
+}

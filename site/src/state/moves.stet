@@ -1,9 +1,11 @@
 // What the buttons and the keys do.
+import ../rules/scoring { grade_of }
 import ./guess
 import ./playback
 import ./answer
 import ./session
 import ./sheets
+import ./sounds
 
 pub live can_hit =
   session.is_guessing and session.current.volleys_left() > 0 and not playback.is_running
@@ -17,6 +19,7 @@ pub fn lock_in() {
   if not session.lock_in() { return }
   playback.play()
   answer.light_up()
+  if session.current.hole_score() is some(score) { sounds.announce(grade_of(score)) }
   Window.focus("verdict")
 }
 

@@ -5,6 +5,7 @@ import ../rules/volley
 import ./guess
 import ./session
 import ./sheets
+import ./sounds
 
 // A hidden tab gets no frames, so a longer gap than this counts as a pause.
 const longest_frame_ms = 200.0
@@ -58,5 +59,7 @@ task run_clock {
 
 fn advance(ticks: F64) {
   later = @time + ticks
+  if volley.has_launch(@replays, @time, later) { sounds.thwack() }
+  if session.current.is_locked() and volley.has_parting(@replays, @time, later) { sounds.ping() }
   if later >= @duration { finish() } else { @clock = later }
 }
