@@ -6,6 +6,7 @@
   <title>Find the Dark Asteroid</title>
   <meta name="description" content="Watch golf balls curve through empty space, then mark what bent their flight.">
   <meta name="theme-color" content="#070918">
+  <link rel="icon" href="/icon.svg">
   %SCRIPTS%
   %STYLES%
 </head>

@@ -47,7 +47,10 @@ main { display: grid; grid-template: minmax(0, 1fr) / minmax(0, 1fr) 21rem }
 
 .stage {
   position: relative;
+
+  /* The rim of a planet, and two faint nebulas. */
   background:
+    radial-gradient(90% 60% at 18% 154%, #060b22 88%, #0f2c5c 97.5%, #6fb4f080 99.7%, #3f8cff30 100.4%, transparent 112%),
     radial-gradient(60% 55% at 85% 8%, #2b17558c, transparent),
     radial-gradient(55% 60% at 12% 100%, #0b3a5a80, transparent),
     var(--night);
@@ -225,9 +228,11 @@ canvas.editable.grabbable:active { cursor: grabbing }
 .result { color: var(--grade) }
 
 dialog.notice { width: min(26rem, 100vw - 1rem) }
-.notice > header { display: flex; align-items: start; justify-content: space-between; margin-bottom: 0.75rem }
+.notice > header { display: flex; flex-wrap: nowrap; align-items: start; justify-content: space-between; margin-bottom: 0.75rem }
 .notice > header :is(h2, p) { margin: 0 }
-.notice > header h2 { font-size: 1.5rem }
+.notice > header h2 { font-size: clamp(1.1rem, 5.5vw, 1.5rem) }
+.notice > header button { flex: none }
+.notice :is(td, th):last-child { padding-left: 1rem }
 
 /* The help */
 
@@ -237,6 +242,13 @@ dialog.notice:has(.grades) { width: min(40rem, 100vw - 1rem) }
 .grades { display: grid; grid-template-columns: repeat(auto-fit, minmax(11rem, 1fr)); margin: 0; padding: 0; list-style: none }
 .grades li { margin: 0; color: var(--dim) }
 .notice dl.shortcuts { display: block; columns: 15rem; column-gap: 2rem }
+
+/* A phone on its side has little height, so the range gets what it can. */
+@media (max-height: 32rem) {
+  .game > header { min-height: 2.5rem }
+  main { grid-template-columns: minmax(0, 1fr) 19rem }
+  .panel { gap: 0.6rem; padding: 0.75rem }
+}
 
 /* On a tall screen the panel goes below the range, and scrolls under it. */
 @media (max-aspect-ratio: 1), (max-width: 36rem) {

@@ -1,5 +1,6 @@
-import test_tabs { css, wait }
-import ./helpers { is_gold, resume, whole_volley }
+import json
+import test_tabs { css, open_tab, wait }
+import ./helpers { game_after, guessed, is_gold, resume, whole_volley }
 import ./rules/course { round_at }
 import ./rules/flight { fly }
 import ./rules/game { Game }
@@ -53,4 +54,38 @@ test "the sound stays off once it's been turned off" {
   tab.click("Turn the sound off")
   tab.reload()
   expect tab.is_visible("Turn the sound on")
+}
+
+test "every screen fits a small phone" {
+  set_time_limit(120s)
+  tab = resume(guessed([96, 3, 70, 69, 49, 3], [(0, 0, 0), (90, 0, 0), (0, 90, 9)]))
+  tab.resize(340, 640)
+  for button in ["Lock in my guess", "Pause the replay", "Scorecard", "Close", "How to play"] {
+    expect not tab.overflows_horizontally(css("html, dialog, td"))
+    tab.click(button)
+  }
+
+  expect not tab.overflows_horizontally(css("html, dialog"))
+}
+
+test "a replay doesn't run on into a hole that another tab has opened" {
+  tab = resume(guessed([], [(0, 0, 0)]))
+  tab.click("Lock in my guess")
+  tab.store(:local, "game", json.encode(game_after([100])))
+  expect tab.is_visible("Hole 2 of 9") and tab.is_enabled("Hit the balls")
+}
+
+test "two tabs share one hole's volleys" {
+  set_time_limit(120s)
+  (first, second) = (resume(Game(42)), open_tab("/"))
+  first.click("Hit the balls")
+  second.click("Hit the balls")
+  expect first.is_visible("1 volley left") and second.is_visible("1 volley left")
+}
+
+test "nothing breaks under random presses" {
+  set_time_limit(240s)
+  tab = resume(game_after([50, 50]))
+  tab.set_frame_rate(2)
+  tab.run_random_steps(60)
 }

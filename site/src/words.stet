@@ -19,7 +19,7 @@ pub fn advice(playing: Game, is_in_flight: Bool) -> Str {
   if is_in_flight and playing.markers.is_empty() {
     "Follow one ball. It turns toward an asteroid, and is fastest where it's nearest."
   } else if is_in_flight {
-    "The blue rings fly past your markers. Drag and size those until each ring stays on its ball."
+    "The blue rings feel only your markers. Drag and size a marker until the rings stay on the balls."
   } else if playing.volleys_used == 0 {
     "Hit the balls, and watch where they swerve. Every volley on a hole is the same."
   } else if playing.markers_left() > 0 {

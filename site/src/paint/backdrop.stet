@@ -33,25 +33,27 @@ pub fn paint_stars(brush: Brush) {
   pen.global_alpha = 1
 }
 
-// The fairway is mown in stripes of a hundred yards, with a sign at each edge of a stripe.
+// The fairway is mown in stripes of a hundred yards.
 pub fn paint_fairway(brush: Brush) {
   for yards in 0..range.length by 100 {
     x = F64(yards)
     shade = if yards % 200 == 0 { 0.05 } else { 0.022 }
     brush.polygon(outline(x, x + 100.0), Ink.turf.at(shade))
-    if yards > 0 {
-      brush.label(
-        Vector { x, y: width + brush.label_gap() * 0.7 + 4.0 },
-        "{yards}",
-        :turf,
-        0.75,
-        size: 10,
-      )
-    }
+    if yards > 0 { paint_yardage(brush, yards) }
   }
 
   brush.line(outline(0.0, length), Ink.turf.at(0.08), width: 6.0)
   brush.line(outline(0.0, length), Ink.turf.at(0.5))
+}
+
+// Each hundred yards has a flag on one side of the range, and a sign on the other.
+fn paint_yardage(brush: Brush, yards: Int) {
+  x = F64(yards)
+  brush.line([Vector { x }, Vector { x, y: -26.0 }], Ink.white.at(0.55), width: 1.2)
+  flag = [Vector { x, y: -26.0 }, Vector { x: x + 15.0, y: -20.5 }, Vector { x, y: -15.0 }]
+  brush.polygon(flag, if yards % 200 == 0 { Ink.turf.at(0.8) } else { Ink.white.at(0.7) })
+  sign = Vector { x, y: width + brush.label_gap() * 0.7 + 4.0 }
+  brush.label(sign, "{yards}", :turf, 0.75, size: 10)
 }
 
 fn outline(from: F64, to: F64) -> [Vector; 5] {

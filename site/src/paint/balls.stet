@@ -33,5 +33,5 @@ fn paint_ghost(brush: Brush, replay: Replay, age: F64) {
   tether = Ink.parting.at(0.6 * min(light, brightness(replay.real, age)))
   brush.line([center, ball_at(replay.real, age)], tether, width: 1.5)
   brush.glow(center, radius * 4.0, :guess, light * 0.4)
-  brush.ring(center, radius * 1.7, Ink.guess.at(light), width: 2.0)
+  brush.ring(center, radius * 1.3 + 3.5, Ink.guess.at(light), width: 2.0)
 }

@@ -54,7 +54,7 @@ view Holes() {
   live columns = [
     data_table.column("hole", "Hole", sortable: false, width: 52),
     data_table.column("points", "Points", sortable: false, width: 72),
-    data_table.column("result", "Result", sortable: false, width: 180, has_data: false),
+    data_table.column("result", "Result", sortable: false, width: 150, has_data: false),
   ]
   live table = data_table.table(@lines, line => "{line.hole}", @columns, is_paged: false)
 
