@@ -77,7 +77,7 @@ pub fn Game.lock_in(edit self) -> Bool {
 
 pub fn Game.next_hole(edit self) {
   claim @card == old @card and @course == old @course
-  claim if not old @is_locked() { self == old self }
+  claim if not old @is_locked() or old @is_over() { self == old self }
 
   if not @is_locked() or @is_over() { return }
   self = Game { course: @course, hole: @hole + 1, card: @card }

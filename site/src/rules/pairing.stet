@@ -46,6 +46,7 @@ fn total(pairs: [Pair]) -> Int { pairs.sum(pair => Int(pair.points())) }
 // A hole's score is the average of its pairs' points, rounded down.
 pub fn score_of(pairs: [Pair]) -> Points {
   require pairs.size > 0
+  claim result * pairs.size <= total(pairs) < (result + 1) * pairs.size
 
   total(pairs) / pairs.size
 }

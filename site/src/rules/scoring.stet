@@ -50,4 +50,9 @@ pub fn grade_of(points: Points) -> Grade {
   Grade.all.first_where(grade => points >= grade.least_points) else :double_bogey
 }
 
+pub proof fn more_points_never_cost_strokes(more: Points, fewer: Points) {
+  require more >= fewer
+  claim grade_of(more).to_par <= grade_of(fewer).to_par
+}
+
 pub fn total_to_par(card: [Points]) -> Int { card.sum(points => grade_of(points).to_par) }
