@@ -72,3 +72,9 @@ pub fn guessed(card: List<Int>, misses: [(Int, Int, Int)]) -> Game {
 
   playing
 }
+
+// Whether a marker, or a guessed flight's trail, is at this point of the range.
+pub fn is_blue(tab: BrowserTab, point: Vector) -> Bool {
+  color = color_on_range(tab, point)
+  color.a > 150 and color.b > 240 and color.r < 130
+}

@@ -1,8 +1,8 @@
 // What the buttons and the keys do.
 import ../rules/scoring { grade_of }
+import ./answer
 import ./guess
 import ./playback
-import ./answer
 import ./session
 import ./sheets
 import ./sounds

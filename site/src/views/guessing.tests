@@ -1,8 +1,8 @@
 import json
 import test_tabs { BrowserTab, css, wait }
 import ../helpers {
-  canvas, click_range, color_on_range, game_after, marker_cards, pixel_of, point_at, resume,
-  whole_volley,
+  canvas, click_range, color_on_range, game_after, is_blue, marker_cards, pixel_of, point_at,
+  resume, whole_volley,
 }
 import ../rules/flight { fly }
 import ../rules/game { Game }
@@ -120,4 +120,18 @@ test "the advice follows the hole along" {
   }
 
   expect tab.has_text(advice, "That was the last volley")
+}
+
+test "a marker is drawn under the pointer, as large as its weight, even before it's let go" {
+  tab = resume(Game(42))
+  tab.click("Add marker A")
+  tab.type("Weight of marker A", "100")
+  point_at(tab, 450.0, 300.0)
+  tab.pointer_down()
+  point_at(tab, 225.0, 125.0)
+  wait(200ms)
+
+  // At 100 Mt its circle is 42 yards from its center, and its knob is 84.
+  expect is_blue(tab, Vector { x: 225.0, y: 83.0 }) and is_blue(tab, Vector { x: 309.0, y: 130.0 })
+  expect not is_blue(tab, Vector { x: 450.0, y: 258.0 })
 }

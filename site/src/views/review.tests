@@ -1,5 +1,5 @@
 import test_tabs { BrowserTab, css, wait }
-import ../helpers { click_range, color_on_range, game_after, guessed, is_gold, resume }
+import ../helpers { click_range, color_on_range, game_after, guessed, is_blue, is_gold, resume }
 import ../rules/flight { fly }
 import ../rules/game { Game }
 import ../rules/range { Mass }
@@ -81,10 +81,7 @@ test "the replay draws both flights of each shot, and marks and lists where they
     wait(200ms)
     expect is_pink(tab, real.at(tick))
     expect is_gold(tab, real.at(real.last_tick() - 4))
-    expect ghost.points[ghost.last_tick() - 8..].any(point => {
-      color = color_on_range(tab, point)
-      color.a > 150 and color.b > 240 and color.r < 130
-    })
+    expect ghost.points[ghost.last_tick() - 8..].any(point => is_blue(tab, point))
   }
 }
 

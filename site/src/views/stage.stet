@@ -6,9 +6,9 @@ import ../paint/demo
 import ../paint/scene { Lighting, Scene }
 import ../rules/grip
 import ../rules/vector { Vector }
+import ../state/answer
 import ../state/guess
 import ../state/playback
-import ../state/answer
 import ../state/session
 import ../state/welcome
 
