@@ -33,6 +33,22 @@ test "a pebble doesn't get the credit for a boulder's bend" {
   expect not visibly_bends(asteroids, 1, shot_from(250))
 }
 
+test "an asteroid that pulls less than its neighbor doesn't get the credit either" {
+  asteroids = [Mass { x: 350, y: 480, weight: 30 }, Mass { x: 350, y: 400, weight: 60 }]
+  real = fly(shot_from(300), asteroids)
+  expect turn_toward(asteroids[0], real) > visible_turn
+  expect widest_shift(real, fly(shot_from(300), asteroids[1..])) > visible_shift
+  expect not visibly_bends(asteroids, 0, shot_from(300))
+}
+
+test "a turn doesn't count if the ball would have gone much the same way without it" {
+  asteroids = [Mass { x: 700, y: 350, weight: 10 }, Mass { x: 700, y: 520, weight: 60 }]
+  real = fly(shot_from(300), asteroids)
+  expect turn_toward(asteroids[0], real) > visible_turn
+  expect has_the_main_pull(asteroids[0], asteroids[1..], real)
+  expect not visibly_bends(asteroids, 0, shot_from(300))
+}
+
 test "a ball that only speeds up and slows down hasn't been bent" {
   expect not is_fair([Mass { x: 450, y: 300, weight: 100 }], [300])
 }

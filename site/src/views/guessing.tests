@@ -84,13 +84,15 @@ test "a drag is dropped if another tab changes the markers" {
 test "a ghost ball flies through the marker's pull" {
   set_time_limit(120s)
   marker = Mass { x: 300, y: 30, weight: 90 }
-  point = fly(course.round_at(42, 1).shots[0], [marker]).at(60)
+
+  // The real ball never comes within 40 yards of this point.
+  point = fly(course.round_at(42, 1).shots[0], [marker]).at(80)
   var saved = Game(42)
   saved.put_marker(0, marker)
   tab = resume(saved)
   tab.set_frame_rate(30)
   tab.click("Hit the balls")
-  wait(1400ms)
+  wait(1733ms)
   before = color_on_range(tab, point).a
   glows = List.filled_by(20, _ => {
     wait(33ms)
