@@ -27,15 +27,16 @@ It's written in Stet, whose pages are experimental. It has only been tried in Ch
 **Real and guessed flights use identical launches and the same physics.** It's proved that a shot's
 two flights are one function of that same shot, given the asteroids for one and the markers for the
 other, and that both start on its tee. It's also proved that a parting is the first moment at which
-the two are over 10 yards apart. That the function behaves like gravity is only tested, and so is
-that a true guess stays with the real flights in whichever order its markers were placed.
+the two are over 10 yards apart. Measuring that gap and that the function behaves like gravity are
+only tested, and so is that a true guess stays with the real flights in whichever order its markers
+were placed.
 
 **Markers are paired one to one with asteroids, in the way that best favors the player.** It's
 proved that each marker and each asteroid is used once, that no other pairing earns more points, and
 that the card gets the average of those points, rounded down. It's proved too that only an exact
 marker earns 100, that one that's no further off in position or weight never earns less, and that
-more points never mean a worse grade. The exact points in between, the grades' limits, and that a tie goes to
-the nearer pairs are only tested.
+more points never mean a worse grade. Measuring how far off a marker is, the exact points in
+between, the grades' limits, and that a tie goes to the nearer pairs are only tested.
 
 **A round is used only if every asteroid visibly bends at least one shot.** Here that means that
 some ball:

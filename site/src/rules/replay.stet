@@ -16,6 +16,8 @@ pub fn replay_all(shots: [Shot], asteroids: [Mass], markers: [Mass]) -> List<Rep
       and identical(result[index].guessed, fly(shot, markers))
   }
 
+  claim every replay in result { replay.parting == first_parting(replay.real, replay.guessed) }
+
   shots.map(shot => {
     (real, guessed) = (fly(shot, asteroids), fly(shot, markers))
     Replay { real, guessed, parting: first_parting(real, guessed) }
