@@ -23,18 +23,53 @@ fn bows_near(rock: Mass, points: [Vector]) -> Bool {
   false
 }
 
-// Whether some ball plainly curves near each asteroid, and no ball hits one.
+// README.md's rule, worked out with none of the geometry in round.stet or vector.stet.
+fn bends_as_promised(rock: Mass, asteroids: [Mass], shot: Shot) -> Bool {
+  others = asteroids.filter(other => other != rock)
+  (real, without) = (fly(shot, asteroids).points, fly(shot, others).points)
+  swerves = List.filled_by(max(real.size - 81, 0), at => at + 40).any(tick => {
+    to_rock = rock.center() - real[tick]
+    side = (to_rock.y.atan2(to_rock.x) - bearing(real, tick)).sin().sign()
+    turn = (bearing(real, tick + 40) - bearing(real, tick - 40)).to_degrees()
+    to_rock.x.hypot(to_rock.y) <= 200.0
+      and pull_of([rock], real[tick]) > pull_of(others, real[tick])
+      and side * ((turn + 180.0).floor_mod(360.0) - 180.0) >= 15.0
+  })
+
+  swerves and List.filled_by(min(real.size, without.size) - 1, tick => tick).any(tick => {
+    (gap, angle) = (real[tick] - without[tick], bearing(without, tick))
+    (gap.y * angle.cos() - gap.x * angle.sin()).abs() >= 40.0
+  })
+}
+
+fn bearing(points: [Vector], tick: Int) -> F64 {
+  (points[tick + 1].y - points[tick].y).atan2(points[tick + 1].x - points[tick].x)
+}
+
+fn pull_of(masses: [Mass], point: Vector) -> F64 {
+  pull = flight.pull_at(point, masses)
+  pull.x.hypot(pull.y)
+}
+
+// Whether some ball plainly curves near each asteroid, one bends as promised, and no ball hits one.
 fn looks_fair(course: CourseNumber, hole: Hole) -> Bool {
   laid_out = round_at(course, hole)
   flights = laid_out.shots.map(shot => fly(shot, laid_out.asteroids))
   flights.size == shot_count(hole) and laid_out.asteroids.all(rock => {
     flights.any(path => bows_near(rock, path.points))
+      and laid_out.shots.any(shot => bends_as_promised(rock, laid_out.asteroids, shot))
       and flights.all(path => path.points.all(at => at.distance_to(rock.center()) > rock.radius()))
   })
 }
 
 // slow/every_course.sh asks this of every hole of every course.
 test "a hole looks fair" (course: CourseNumber, hole: Hole) { expect looks_fair(course, hole) }
+
+test "every hole of the first forty courses looks fair" {
+  for course in 1..=40 {
+    for hole in 1..=9 { expect looks_fair(course, hole) }
+  }
+}
 
 test "a distant asteroid isn't credited with a nearer one's bend, as on these holes it once was" {
   expect looks_fair(132, 7) and looks_fair(960, 4) and looks_fair(1143, 3)
