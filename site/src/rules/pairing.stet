@@ -18,6 +18,12 @@ spec fn earned(pairing: [Int], markers: [Mass], asteroids: [Mass]) -> Int {
   range_list(0, markers.size).sum(at => points_for(markers[at], asteroids[pairing[at]]))
 }
 
+spec fn spanned(pairing: [Int], markers: [Mass], asteroids: [Mass]) -> Int {
+  require pairing.size == markers.size, every index in pairing { 0 <= index < asteroids.size }
+
+  range_list(0, markers.size).sum(at => yards_between(markers[at], asteroids[pairing[at]]))
+}
+
 pub data Pair { marker: Mass, asteroid: Mass }
 
 pub fn Pair.points(self) -> Points { points_for(@marker, @asteroid) }
@@ -36,12 +42,20 @@ pub fn best_pairs(markers: [Mass], asteroids: [Mass]) -> List<Pair> {
     if is_one_to_one(other, markers.size) { earned(other, markers, asteroids) <= total(result) }
   }
 
+  // None that earns as much has its pairs nearer together.
+  claim every other: List<Int> {
+    if is_one_to_one(other, markers.size) and earned(other, markers, asteroids) == total(result) {
+      total_yards(result) <= spanned(other, markers, asteroids)
+    }
+  }
+
   candidates = all_pairings(markers.size).map(pairing => paired_by(pairing, markers, asteroids))
-  candidates.max_by(pairs => (total(pairs), -pairs.sum(pair => pair.yards_apart())))
+  candidates.max_by(pairs => (total(pairs), -total_yards(pairs)))
     else panic("there's always a pairing")
 }
 
 fn total(pairs: [Pair]) -> Int { pairs.sum(pair => Int(pair.points())) }
+fn total_yards(pairs: [Pair]) -> Int { pairs.sum(pair => pair.yards_apart()) }
 
 // A hole's score is the average of its pairs' points, rounded down.
 pub fn score_of(pairs: [Pair]) -> Points {
@@ -68,6 +82,7 @@ fn paired_by(pairing: [Int], markers: [Mass], asteroids: [Mass]) -> List<Pair> {
   claim result.map(pair => pair.marker) == markers
   claim is_permutation(result.map(pair => pair.asteroid), asteroids)
   claim total(result) == earned(pairing, markers, asteroids)
+  claim total_yards(result) == spanned(pairing, markers, asteroids)
 
   List.filled_by(markers.size, at => Pair { marker: markers[at], asteroid: asteroids[pairing[at]] })
 }

@@ -11,6 +11,9 @@ pub const weight_reach = 30
 
 // The distance between two centers, in whole yards.
 pub fn yards_between(a: Mass, b: Mass) -> Int {
+  spec squared = (a.x - b.x) * (a.x - b.x) + (a.y - b.y) * (a.y - b.y)
+  claim result >= 0 and result * result <= squared < (result + 1) * (result + 1)
+
   (across, along) = (a.y - b.y, a.x - b.x)
   (across * across + along * along).isqrt()
 }
@@ -19,6 +22,11 @@ pub fn yards_between(a: Mass, b: Mass) -> Int {
 pub fn points_for(marker: Mass, asteroid: Mass) -> Points {
   claim (result == 100) == (marker == asteroid)
   claim if yards_between(marker, asteroid) >= reach { result == 0 }
+
+  // Points fall evenly to nothing at 160 yards off, and to half at 30 megatons off.
+  spec yards = min(yards_between(marker, asteroid), 160)
+  spec megatons = min((marker.weight - asteroid.weight).abs(), 30)
+  claim result == 100 * (160 - yards) * (60 - megatons) / (160 * 60)
 
   points_when_off_by(yards_between(marker, asteroid), (marker.weight - asteroid.weight).abs())
 }
@@ -47,6 +55,9 @@ pub table Grade | title: Str     | to_par: Int | least_points: Points {
 }
 
 pub fn grade_of(points: Points) -> Grade {
+  // Each of these scores that's reached takes a stroke off a double bogey.
+  claim result.to_par == 2 - [25, 50, 70, 85, 95].count(least => points >= least)
+
   Grade.all.first_where(grade => points >= grade.least_points) else :double_bogey
 }
 
