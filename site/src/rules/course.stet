@@ -32,6 +32,7 @@ pub fn shot_count(hole: Hole) -> Int { 3 + asteroid_count(hole) }
 // Draws layouts at random until one is fair.
 pub fn round_at(course: CourseNumber, hole: Hole) -> Round {
   claim result.asteroids.size == asteroid_count(hole)
+  claim result.asteroids.size == if hole < 3 { 1 } else if hole < 7 { 2 } else { 3 }
 
   var rng = random.stream(course, hole)
   loop {

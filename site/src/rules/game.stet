@@ -6,7 +6,11 @@ import ./range { Mass }
 import ./scoring { Points }
 
 // How many times the machine will hit a hole's shots before the guess is locked in.
-pub fn volleys_allowed(hole: Hole) -> Int { 2 + asteroid_count(hole) }
+pub fn volleys_allowed(hole: Hole) -> Int {
+  claim result == if hole < 3 { 3 } else if hole < 7 { 4 } else { 5 }
+
+  2 + asteroid_count(hole)
+}
 
 // The card has the score of each hole whose guess has been locked in.
 pub type Game {
@@ -20,6 +24,15 @@ pub type Game {
   claim 0 <= @volleys_used <= volleys_allowed(@hole)
   claim @markers.size <= asteroid_count(@hole)
   claim if @card.size == @hole { @markers.size == asteroid_count(@hole) }
+  // No move, even one that's added later, takes back a score, a locked guess or a volley.
+  claim every method {
+    @course == old @course
+      and @hole >= old @hole
+      and @card.size >= old @card.size
+      and (every index, points in old @card { @card[index] == points })
+      and (@hole > old @hole or @volleys_used >= old @volleys_used)
+      and (@hole > old @hole or old @card.size < old @hole or @markers == old @markers)
+  }
 
 pub Game is Json
 
@@ -46,6 +59,16 @@ pub fn Game.use_volley(edit self) -> Bool {
 pub fn Game.put_marker(edit self, index: Int, marker: Mass) {
   claim if old @is_locked() { self == old self }
   claim self == Game { ..old self, markers: @markers }
+  spec was = old @markers
+  claim if not old @is_locked() {
+    if 0 <= index < was.size {
+      @markers == was[..index] + [marker] + was[index + 1..]
+    } else if index == was.size and was.size < asteroid_count(@hole) {
+      @markers == was + [marker]
+    } else {
+      @markers == was
+    }
+  }
 
   if @is_locked() { return }
   if 0 <= index < @markers.size {
@@ -58,12 +81,16 @@ pub fn Game.put_marker(edit self, index: Int, marker: Mass) {
 pub fn Game.remove_marker(edit self, index: Int) {
   claim if old @is_locked() { self == old self }
   claim self == Game { ..old self, markers: @markers }
+  spec was = old @markers
+  claim if not old @is_locked() {
+    @markers == if 0 <= index < was.size { was[..index] + was[index + 1..] } else { was }
+  }
 
   if not @is_locked() and 0 <= index < @markers.size { _ = @markers.remove(index) }
 }
 
 pub fn Game.lock_in(edit self) -> Bool {
-  claim result == old @can_lock_in()
+  claim result == (old @card.size < @hole and @markers.size == asteroid_count(@hole))
   claim if not result { self == old self }
   claim if result {
     asteroids = round_at(@course, @hole).asteroids
@@ -78,6 +105,9 @@ pub fn Game.lock_in(edit self) -> Bool {
 pub fn Game.next_hole(edit self) {
   claim @card == old @card and @course == old @course
   claim if not old @is_locked() or old @is_over() { self == old self }
+  claim if old @card.size == old @hole and old @hole < 9 {
+    @hole == old @hole + 1 and @markers.is_empty() and @volleys_used == 0
+  }
 
   if not @is_locked() or @is_over() { return }
   self = Game { course: @course, hole: @hole + 1, card: @card }
