@@ -20,7 +20,7 @@ pub fn Shot.start(self) -> Vector { Vector { x: 0.0, y: F64(@tee) } }
 
 // Where a ball is at each tick, from the tee until it reaches the net round the range or burns out.
 pub type Flight { pub readonly points: List<Vector> }
-  claim 1 <= @points.size <= longest_flight + 1
+  claim 1 <= @points.size <= 7 * 60 + 1
   claim every point in @points { range.contains(point) }
 
 pub fn fly(shot: Shot, masses: [Mass]) -> Flight {

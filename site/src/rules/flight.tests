@@ -41,5 +41,25 @@ test "a ball that flies through a center comes out at the speed that it went in"
 
 test "a ball that's caught in an orbit burns out" {
   slow = Shot { tee: 300, velocity: Vector { x: 5.0, y: -100.0 } }
-  expect fly(slow, [Mass { x: 130, y: 300, weight: 100 }]).last_tick() == longest_flight
+  expect fly(slow, [Mass { x: 130, y: 300, weight: 100 }]).last_tick() == 7 * 60
+}
+
+// This measures the pull from the dots alone, and adds up Newton's law for each mass by itself.
+test "at every tick, a ball is pulled by all of the masses" (
+  tee: Across,
+  a: Mass,
+  b: Mass,
+  c: Mass,
+) {
+  points = fly(Shot { ..straight, tee }, [a, b, c]).points
+  for tick in 1..points.size - 1 {
+    var rest = (points[tick + 1] - points[tick] * 2.0 + points[tick - 1]) * 3600.0
+    for mass in [a, b, c] {
+      (along, across) = (F64(mass.x) - points[tick].x, F64(mass.y) - points[tick].y)
+      softened = along.hypot(across).hypot(22.0)
+      rest -= Vector { x: along, y: across } * (21_000.0 * F64(mass.weight) / softened.powi(3))
+    }
+
+    expect rest.x.hypot(rest.y) < 1e-6
+  }
 }

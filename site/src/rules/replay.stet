@@ -33,7 +33,7 @@ pub proof fn a_true_guess_flies_true(shots: [Shot], asteroids: [Mass]) {
 fn first_parting(real: Flight, guessed: Flight) -> Int? {
   spec end = result else max(real.points.size, guessed.points.size)
   claim every tick in 0..end { not are_apart(real, guessed, tick) }
-  claim if result is some(tick) { are_apart(real, guessed, tick) }
+  claim if result is some(tick) { tick >= 0 and are_apart(real, guessed, tick) }
 
   for tick in 0..max(real.points.size, guessed.points.size) {
     if are_apart(real, guessed, tick) { return tick }
@@ -43,6 +43,14 @@ fn first_parting(real: Flight, guessed: Flight) -> Int? {
 }
 
 fn are_apart(real: Flight, guessed: Flight, tick: Int) -> Bool {
+  require tick >= 0
+
+  // A ball that has ended is measured from where it stopped.
+  spec from = real.points[min(tick, real.points.size - 1)]
+  spec to = guessed.points[min(tick, guessed.points.size - 1)]
+  claim result
+    == (((to.x - from.x) * (to.x - from.x) + (to.y - from.y) * (to.y - from.y)).sqrt() > 10.0)
+
   real.at(tick).distance_to(guessed.at(tick)) > parting_gap
 }
 
