@@ -3,6 +3,9 @@ import icons { Icon }
 import widgets/dialog
 import widgets/toasts
 import widgets/tooltips
+import ./paint/rocks
+import ./paint/scene
+import ./paint/trails
 import ./state/session
 import ./state/sheets
 import ./state/sounds
@@ -13,6 +16,11 @@ import ./views/keys
 import ./views/review { Review }
 import ./views/scorecard { ScoreStrip, Scorecard }
 import ./views/stage { Stage }
+
+// Whatever the page paints goes by way of these two, whose claims say what may be seen and when.
+claim never uses trails.paint_trails except [scene.paint]
+claim never uses rocks.paint_rock except [scene.paint]
+claim never uses scene.paint except [stage.animate]
 
 view Page() {
   <div class="game dark" on.keydown={keys.press(event)}>

@@ -49,11 +49,10 @@ pub fn click_range(tab: BrowserTab, x: F64, y: F64) {
   tab.pointer_up()
 }
 
-// A game on course 42 whose first holes have been played, with these scores.
-pub fn game_after(card: List<Int>) -> Game {
-  json.decode<Game>(
-    `{"course":42,"hole":` + "{card.size + 1}" + `,"card":` + json.encode(card) + "}"
-  )
+// A game whose first holes have been played, with these scores.
+pub fn game_after(card: List<Int>, on_course: Int = 42) -> Game {
+  place = `"course":` + "{on_course}" + `,"hole":` + "{card.size + 1}"
+  json.decode<Game>("\{{place}," + `"card":` + json.encode(card) + "}")
 }
 
 pub fn marker_cards(tab: BrowserTab) -> List<Text> { tab.texts(css(".markers li:not(.unplaced)")) }

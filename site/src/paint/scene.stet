@@ -21,6 +21,18 @@ pub type Lighting =
 pub data Scene { shots: List<Shot>, replays: List<Replay>, time: F64, lighting: Lighting }
 
 pub fn paint(brush: Brush, scene: Scene) {
+  // In the dark, no trail is painted and no rock.
+  claim if scene.lighting is :dark(_, _) {
+    trails.paint_trails never called
+      and rocks.paint_rock never called
+      and rocks.paint_pairing never called
+  }
+
+  // Once the lights are on, every asteroid is.
+  claim if scene.lighting is :lit(pairs, light, _) {
+    every pair in pairs { rocks.paint_rock(rock: pair.asteroid, light: light) called }
+  }
+
   backdrop.paint_stars(brush)
   backdrop.paint_fairway(brush)
   machine.paint_machine(brush, scene.shots, scene.time)

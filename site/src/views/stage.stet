@@ -4,7 +4,10 @@ import ../paint/brush { Brush }
 import ../paint/camera { Camera }
 import ../paint/demo
 import ../paint/scene { Lighting, Scene }
+import ../rules/course
 import ../rules/grip
+import ../rules/pairing { best_pairs }
+import ../rules/replay { replay_all }
 import ../rules/vector { Vector }
 import ../state/answer
 import ../state/guess
@@ -59,6 +62,10 @@ fn leeway_of(event: PointerEvent) -> F64 {
 
 // A frame that's the same as the last one isn't painted again, which spares the battery.
 fn animate(canvas: HTMLCanvasElement) {
+  claim before scene.paint(_, shown) {
+    last current_scene() returned latest and identical(latest, shown)
+  }
+
   pen = canvas.get_context("2d") else return
   var painted: Frame? = none
   loop {
@@ -88,6 +95,23 @@ fn wipe(canvas: HTMLCanvasElement, pen: CanvasRenderingContext2D, frame: Frame) 
 }
 
 fn current_scene() -> Scene {
+  // In a game, the lights are on just when the guess has been locked in.
+  claim if session.has_begun {
+    (result.lighting is :lit(_, _, _)) == session.current.is_locked()
+  }
+
+  // The balls are those of the saved game's own hole, and the lights show all of its asteroids.
+  spec in_play = course.round_at(session.current.course, session.current.hole)
+  claim if session.has_begun {
+    identical(result.replays, replay_all(in_play.shots, in_play.asteroids, guess.markers))
+  }
+
+  claim if session.has_begun and result.lighting is :lit(pairs, _, _) {
+    pairs == best_pairs(session.current.markers, in_play.asteroids)
+  }
+
+  claim if session.has_begun and result.lighting is :dark(shown, _) { shown == guess.markers }
+
   if not session.has_begun { return demo.scene_at(welcome.time) }
   lighting: Lighting = if session.current.is_locked() {
     :lit(answer.pairs, answer.light, answer.singled_out)

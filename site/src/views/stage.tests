@@ -1,0 +1,122 @@
+import test_tabs { BrowserTab, TestColor, wait }
+import ../helpers { canvas, color_on_range, game_after, is_blue, is_gold, resume, whole_volley }
+import ../rules/flight { fly }
+import ../rules/game { Game }
+import ../rules/range { Mass }
+
+with test_tabs
+
+const seventh_hole = course.round_at(42, 7)
+
+// These are well away from the asteroids of course 42's first, third and seventh holes.
+const far_off: List<Mass> = [
+  Mass { x: 100, y: 540, weight: 30 },
+  Mass { x: 110, y: 60, weight: 60 },
+  Mass { x: 830, y: 540, weight: 90 },
+]
+
+fn marked(hole: Int, markers: [Mass], on_course: Int = 42) -> Game {
+  var playing = game_after(List.filled(hole - 1, 50), on_course: on_course)
+  for index, marker in markers { playing.put_marker(index, marker) }
+  playing
+}
+
+// The points at which a trail, or a hint of a rock, would show on the seventh hole.
+fn telltale_points(markers: [Mass]) -> List<Vector> {
+  var points = List<Vector>()
+  for shot in seventh_hole.shots {
+    for masses in [seventh_hole.asteroids[..], markers] {
+      path = fly(shot, masses)
+      for tick in 20..path.last_tick() by 16 { points.push(path.at(tick)) }
+    }
+  }
+
+  for rock in seventh_hole.asteroids {
+    for yards in 0..60 by 10 {
+      points.push(rock.center() + Vector { x: F64(yards), y: 4.0 })
+    }
+  }
+
+  points
+}
+
+fn colors_at(tab: BrowserTab, points: [Vector]) -> List<TestColor> {
+  box = tab.bounding_box(canvas())
+  points.map(point => {
+    pixel = Camera { width: box.width, height: box.height }.to_screen(point)
+    tab.color_at(canvas(), pixel.x, pixel.y)
+  })
+}
+
+// How another course's seventh hole looks with these markers, which is what giving nothing away is.
+fn innocent_look(markers: [Mass], points: [Vector]) -> (List<TestColor>, Text) {
+  tab = resume(marked(7, markers, on_course: 43))
+  look = (colors_at(tab, points), tab.screen())
+  tab.close()
+  look
+}
+
+test "before and after a volley, the dark range looks the same whatever is hidden on it" {
+  set_time_limit(120s)
+  markers = far_off[..each(0, 3)]
+  points = telltale_points(markers)
+  (colors, words) = innocent_look(markers, points)
+  tab = resume(marked(7, markers))
+  expect colors_at(tab, points) == colors and tab.screen() == words
+  tab.click("Hit the balls")
+  wait(whole_volley)
+  expect colors_at(tab, points) == colors
+}
+
+test "during a volley every ball is seen where it is, and nothing where it has been" {
+  set_time_limit(120s)
+
+  // A true guess keeps each ring on its ball.
+  markers = seventh_hole.asteroids[..each(0, 3)]
+  points = telltale_points(markers)
+  (colors, _) = innocent_look(markers, points)
+  paths = seventh_hole.shots.map(shot => fly(shot, seventh_hole.asteroids))
+  tab = resume(marked(7, markers))
+  tab.set_frame_rate(30)
+  tab.click("Hit the balls")
+  for second in 2..=8 by 2 {
+    wait(2s)
+
+    // A ball is hit every 48 ticks, and the picture may be a frame or two behind.
+    var balls = List<Vector>()
+    for index, path in paths {
+      age = second * 60 - (index + 1) * 48
+      lately = List.filled_by(8, behind => path.at(age - behind))
+      if 0 <= age < path.last_tick() + 28 { balls.extend(lately) }
+      if 8 <= age < path.last_tick() { expect lately.any(point => is_gold(tab, point)) }
+    }
+
+    // A ball's glow reaches 30 yards.
+    for index, color in colors_at(tab, points) {
+      expect color == colors[index] or balls.any(ball => ball.distance_to(points[index]) <= 33.0)
+    }
+  }
+}
+
+test "every marker is drawn in the dark, and the lights show every rock at its own size" {
+  set_time_limit(120s)
+  hole = each(1, 3, 7)
+  asteroids = course.round_at(42, hole).asteroids
+  markers = far_off[..asteroids.size]
+  rims = markers.map(marker => marker.center() + Vector { y: marker.radius() })
+  tab = resume(marked(hole, markers))
+  expect rims.all(rim => is_blue(tab, rim))
+  tab.click("Lock in my guess")
+
+  // At the start of the replay, no trail is in the way.
+  tab.type("Replay position", "0")
+  wait(1500ms)
+  expect rims.all(rim => is_blue(tab, rim))
+  for rock in asteroids {
+    for side in [-1.0, 1.0] {
+      outward = Vector { x: side * 4.2 * F64(rock.weight).sqrt() }
+      expect color_on_range(tab, rock.center() + outward * 0.75).a == 255
+      expect color_on_range(tab, rock.center() + outward * 1.2).a < 255
+    }
+  }
+}
