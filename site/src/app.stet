@@ -9,6 +9,7 @@ import ./paint/trails
 import ./state/session
 import ./state/sheets
 import ./state/sounds
+import ./state/speaker { Speaker, WebAudio }
 import ./views/guessing { Guessing }
 import ./views/help { Help }
 import ./views/intro { Intro }
@@ -21,6 +22,11 @@ import ./views/stage { Stage }
 claim never uses trails.paint_trails except [scene.paint]
 claim never uses rocks.paint_rock except [scene.paint]
 claim never uses scene.paint except [stage.animate]
+
+// Every note goes by way of the function that asks whether the sound is on.
+claim never uses Speaker except [sounds.sound]
+
+with Speaker = WebAudio {}
 
 view Page() {
   <div class="game dark" on.keydown={keys.press(event)}>

@@ -1,13 +1,10 @@
 // The game's few sounds, which are made on the spot.
-import browser
 import storage
 import ../rules/scoring { Grade }
+import ./speaker { Note, Speaker }
 
 live setting = storage.slot("muted", false)
 pub live is_muted = @setting.value
-
-// A browser allows sound only after a click or a key press, so this is made for the first note.
-var audio: AudioContext? = none
 
 pub fn toggle_mute() { @setting.set(not @is_muted) }
 
@@ -37,23 +34,14 @@ pub fn announce(grade: Grade) {
   }
 }
 
-// A note slides from one pitch to another as it dies away.
-data Note { pitch: F64, falls_to: F64, seconds: F64, volume: F64, delay: F64 = 0.0 }
-
 fn sound(note: Note) {
-  if @is_muted { return }
-  if @audio is none and window.supports("AudioContext") { @audio = AudioContext() }
-  context = @audio else return
-  start = context.current_time + note.delay
-  end = start + note.seconds
-  tone = OscillatorNode(context, type: :triangle)
-  tone.frequency.set_value_at_time(note.pitch, start)
-  tone.frequency.exponential_ramp_to_value_at_time(note.falls_to, end)
-  loudness = GainNode(context)
-  loudness.gain.set_value_at_time(note.volume, start)
-  loudness.gain.exponential_ramp_to_value_at_time(0.001, end)
-  tone.connect(loudness)
-  loudness.connect(context.destination)
-  tone.start(start)
-  tone.stop(end)
+  claim before Speaker.play(_) { last is_on() returned true }
+
+  if is_on() { Speaker.play(note) }
+}
+
+fn is_on() -> Bool {
+  claim result == not @is_muted
+
+  not @is_muted
 }

@@ -1,0 +1,35 @@
+// Where a note leaves the page. It's a port so that a test can listen.
+import browser
+
+// A note slides from one pitch to another as it dies away.
+pub data Note { pitch: F64, falls_to: F64, seconds: F64, volume: F64, delay: F64 = 0.0 }
+
+pub port Speaker {
+  play(note: Note)
+}
+
+pub data WebAudio {}
+
+pub WebAudio is Speaker {
+  fn play(self, note: Note) { synthesize(note) }
+}
+
+// A browser allows sound only after a click or a key press, so this is made for the first note.
+var audio: AudioContext? = none
+
+fn synthesize(note: Note) {
+  if @audio is none and window.supports("AudioContext") { @audio = AudioContext() }
+  context = @audio else return
+  start = context.current_time + note.delay
+  end = start + note.seconds
+  tone = OscillatorNode(context, type: :triangle)
+  tone.frequency.set_value_at_time(note.pitch, start)
+  tone.frequency.exponential_ramp_to_value_at_time(note.falls_to, end)
+  loudness = GainNode(context)
+  loudness.gain.set_value_at_time(note.volume, start)
+  loudness.gain.exponential_ramp_to_value_at_time(0.001, end)
+  tone.connect(loudness)
+  loudness.connect(context.destination)
+  tone.start(start)
+  tone.stop(end)
+}
