@@ -6,6 +6,9 @@ import widgets/tooltips
 import ./paint/rocks
 import ./paint/scene
 import ./paint/trails
+import ./state/courses
+import ./state/moves
+import ./state/playback
 import ./state/session
 import ./state/sheets
 import ./state/sounds
@@ -25,6 +28,16 @@ claim never uses scene.paint except [stage.animate]
 
 // Every note goes by way of the function that asks whether the sound is on.
 claim never uses Speaker except [sounds.sound]
+
+// Only these replace a card. Two ask first, and Tee off is shown only when there's no card to lose.
+claim never uses session.start except [
+  courses.follow_invitation,
+  courses.start_another,
+  courses.tee_off,
+]
+
+// Only these set the balls off: a volley that has been counted, and the replay.
+claim never uses playback.play except [moves.hit, moves.lock_in, moves.toggle_replay]
 
 with Speaker = WebAudio {}
 

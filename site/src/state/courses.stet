@@ -37,7 +37,11 @@ pub action start_another() {
 }
 
 fn may_leave(question: Str) -> Bool {
-  if session.current.is_untouched() or session.current.is_over() { return true }
+  claim if result {
+    nothing_to_lose() returned true or dialog.confirm returned true
+  }
+
+  if nothing_to_lose() { return true }
   detail =
     "You're on hole {session.hole} of course {session.course_number}, and will lose that card."
   await dialog.confirm(
@@ -47,6 +51,15 @@ fn may_leave(question: Str) -> Bool {
     decline: "Keep playing",
     is_destructive: true,
   )
+}
+
+fn nothing_to_lose() -> Bool {
+  spec playing = session.current
+  claim result
+    == (playing.card.size == 9
+      or (playing.card.is_empty() and playing.markers.is_empty() and playing.volleys_used == 0))
+
+  session.current.is_untouched() or session.current.is_over()
 }
 
 fn begin(number: CourseNumber) {

@@ -78,3 +78,13 @@ test "the help gives the grades, and the keys do nothing behind it" {
   tab.press("escape")
   expect tab.is_visible("3 volleys left") and tab.count(css("dialog")) == 0
 }
+
+test "no key sets the balls off once the volleys have run out" {
+  var spent = Game(42)
+  expect spent.use_volley() and spent.use_volley() and spent.use_volley()
+  tab = resume(spent)
+  for key in ["h", "r", "l", "n", "enter", "space"] {
+    tab.press(key)
+    expect tab.has_text(css(".advice"), "Press the range")
+  }
+}

@@ -1,5 +1,8 @@
-import test_tabs { BrowserTab, css, wait }
-import ../helpers { click_range, color_on_range, game_after, guessed, is_blue, is_gold, resume }
+import json
+import test_tabs { BrowserTab, css, open_tab, wait }
+import ../helpers {
+  click_range, color_on_range, game_after, guessed, is_blue, is_gold, point_at, resume,
+}
 import ../rules/flight { fly }
 import ../rules/game { Game }
 import ../rules/range { Mass }
@@ -110,4 +113,22 @@ test "the replay can be wound back, played and paused" {
   expect 17.0 < (paused_at.to_float() else 0.0) < 26.0
   wait(1s)
   expect tab.value("Replay position") == paused_at
+}
+
+test "no key changes a guess that has been locked in" {
+  missed = missed_first_hole()
+  tab = resume(missed)
+  for key in ["a", "left", "up", ".", ",", "x", "h", "l"] { tab.press(key) }
+  expect tab.stored(:local, "game") == json.encode(missed)
+}
+
+test "a drag in one tab doesn't change a guess that another locks in meanwhile" {
+  first = resume(guessed([], [(0, 0, 0)]))
+  point_at(first, 717.0, 300.0)
+  first.pointer_down()
+  point_at(first, 200.0, 100.0)
+  open_tab("/").click("Lock in my guess")
+  first.pointer_up()
+  expect first.texts(css(".pairs li")) == ["A Dead center 100 points Guessed 68, was 68 Mt"]
+  expect first.count(css(".shots button"), showing: "Stays together") == 4
 }

@@ -1,6 +1,6 @@
 import json
 import test_tabs { css, open_tab, wait }
-import ../helpers { game_after, guessed, resume, whole_volley }
+import ../helpers { click_range, game_after, guessed, resume, whole_volley }
 import ../rules/game { Game }
 
 with test_tabs
@@ -80,4 +80,26 @@ test "a volley waits while the scorecard covers it" {
   wait(whole_volley)
   tab.click("Close")
   expect tab.is_disabled("Hit the balls")
+}
+
+test "even a first hole isn't thrown away unasked, once it has a marker or a volley" {
+  tab = resume(Game(42))
+  tab.click(each("Add marker A", "Hit the balls"))
+  begun = saved_game(tab)
+  tab.visit("/?course=7")
+  tab.press("escape")
+  expect saved_game(tab) == begun and not begun.is_untouched()
+}
+
+test "a friend who follows a challenge finds the asteroid in the same place" {
+  tab = resume(game_after([96]))
+  tab.click("Scorecard")
+  tab.click("Copy a challenge")
+  (_, query) = (tab.copied() else "").cut('?')
+  friend = open_tab("/?{query else ""}", browser: "friend's")
+  friend.click("Tee off")
+  click_range(friend, 717.0, 300.0)
+  friend.type("Weight of marker A", "68")
+  friend.click("Lock in my guess")
+  expect friend.is_visible("100 of 100 points")
 }
