@@ -77,3 +77,9 @@ pub fn is_blue(tab: BrowserTab, point: Vector) -> Bool {
   color = color_on_range(tab, point)
   color.a > 150 and color.b > 240 and color.r < 130
 }
+
+// Whether a parting is marked at this point of the range.
+pub fn is_pink(tab: BrowserTab, point: Vector) -> Bool {
+  color = color_on_range(tab, point)
+  color.a > 200 and color.r > 240 and color.g < 130
+}

@@ -33,6 +33,10 @@ pub fn paint(brush: Brush, scene: Scene) {
     every pair in pairs { rocks.paint_rock(rock: pair.asteroid, light: light) called }
   }
 
+  // The rings fly with the balls, unless it's dark and there's no marker to pull them.
+  claim balls.paint_ghosts(replays: scene.replays, time: scene.time) called
+    or (scene.lighting is :dark(guess, _) and guess.is_empty())
+
   backdrop.paint_stars(brush)
   backdrop.paint_fairway(brush)
   machine.paint_machine(brush, scene.shots, scene.time)

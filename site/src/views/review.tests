@@ -1,7 +1,7 @@
 import json
-import test_tabs { BrowserTab, css, open_tab, wait }
+import test_tabs { css, open_tab, wait }
 import ../helpers {
-  click_range, color_on_range, game_after, guessed, is_blue, is_gold, point_at, resume,
+  click_range, color_on_range, game_after, guessed, is_blue, is_gold, is_pink, point_at, resume,
 }
 import ../rules/flight { fly }
 import ../rules/game { Game }
@@ -18,11 +18,6 @@ fn missed_first_hole() -> Game {
   var missed = guessed([], [(-80, -60, 0)])
   expect missed.lock_in()
   missed
-}
-
-fn is_pink(tab: BrowserTab, point: Vector) -> Bool {
-  color = color_on_range(tab, point)
-  color.a > 200 and color.r > 240 and color.g < 130
 }
 
 test "each marker is scored against its own asteroid, whatever order they were placed in" {

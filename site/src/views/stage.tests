@@ -1,8 +1,11 @@
 import test_tabs { BrowserTab, TestColor, wait }
-import ../helpers { canvas, color_on_range, game_after, is_blue, is_gold, resume, whole_volley }
+import ../helpers {
+  canvas, color_on_range, game_after, guessed, is_blue, is_gold, is_pink, resume, whole_volley,
+}
 import ../rules/flight { fly }
 import ../rules/game { Game }
 import ../rules/range { Mass }
+import ../rules/volley
 
 with test_tabs
 
@@ -118,5 +121,50 @@ test "every marker is drawn in the dark, and the lights show every rock at its o
       expect color_on_range(tab, rock.center() + outward * 0.75).a == 255
       expect color_on_range(tab, rock.center() + outward * 1.2).a < 255
     }
+  }
+}
+
+test "the replay of three asteroids has every shot's trails and parting, and every pair's line" {
+  set_time_limit(120s)
+  var playing = guessed(List.filled(6, 50), List.filled(3, (-90, 0, 0)))
+  expect playing.lock_in()
+  tab = resume(playing)
+  for index, shot in seventh_hole.shots {
+    (real, ghost) = (fly(shot, seventh_hole.asteroids), fly(shot, playing.markers))
+    var tick = 0
+    while real.at(tick).distance_to(ghost.at(tick)) <= 10.0 { tick += 1 }
+    tab.click("{index + 1} Parts at {real.at(tick).x.to_fixed(0)} yd")
+    wait(200ms)
+    expect is_pink(tab, real.at(tick)) and is_gold(tab, real.at(real.last_tick() - 4))
+    expect ghost.points[ghost.last_tick() - 8..].any(point => is_blue(tab, point))
+  }
+
+  tab.type("Replay position", "0")
+  wait(200ms)
+  for rock in seventh_hole.asteroids {
+    between = List.filled_by(8, step => rock.center() - Vector { x: F64(42 + step) })
+    expect colors_at(tab, between).any(color => color.a > 100 and min(color.r, color.b) > 200)
+  }
+}
+
+test "in the replay, each shot's ring is where the markers have pulled it to" {
+  set_time_limit(120s)
+
+  // A guess this bad keeps the rings out of the balls' glow, which would tint them.
+  var playing = marked(7, far_off)
+  expect playing.lock_in()
+  end = volley.duration(replay_all(seventh_hole.shots, seventh_hole.asteroids, playing.markers))
+  tab = resume(playing)
+  for index, shot in seventh_hole.shots {
+    ghost = fly(shot, playing.markers)
+    percent = (F64((index + 1) * 48 + ghost.last_tick() * 3 / 4) / end * 100.0).round()
+    tab.type("Replay position", percent.to_fixed(0))
+    wait(200ms)
+
+    // A ring's front is about 10 yards ahead of its center, where there's no trail yet.
+    age = end * percent / 100.0 - F64((index + 1) * 48)
+    (center, next) = (volley.ball_at(ghost, age), volley.ball_at(ghost, age + 1.0))
+    ahead = [9.0, 10.0, 11.0].map(yards => center.toward(next, yards / center.distance_to(next)))
+    expect ahead.any(point => is_blue(tab, point))
   }
 }
