@@ -19,24 +19,28 @@ It's written in Stet, whose pages are experimental. It has only been tried in Ch
     stet run --watch        # serves it at http://127.0.0.1:8080, with Node 22.15 or later
     stet prove              # proves the claims
     stet test               # runs the tests, most of the page's in Chromium
+    stet test --scripts     # also lays out courses as JavaScript
     slow/every_course.sh    # checks every hole of every course
     stet release            # writes the site to site/dist
 
 ## The rules, and how they're kept
 
+The proofs are about calls that return, and those about the page rest on Stet's experimental model
+of vars and live values.
+
 **Real and guessed flights use identical launches and the same physics.** It's proved that a shot's
 two flights are one function of that same shot, given the asteroids for one and the markers for the
-other, and that both start on its tee. It's also proved that a parting is the first moment at which
-the two are over 10 yards apart. Measuring that gap and that the function behaves like gravity are
-only tested, and so is that a true guess stays with the real flights in whichever order its markers
-were placed.
+other, that both start on its tee, and that these are the flights that the page hands to the painter
+for the hole in play. It's also proved that a parting is the first moment at which the two are over
+10 yards apart. That the function is gravity is only tested, tick by tick against Newton's law, and
+so is that a true guess stays with the real flights in whichever order its markers were placed.
 
 **Markers are paired one to one with asteroids, in the way that best favors the player.** It's
-proved that each marker and each asteroid is used once, that no other pairing earns more points, and
-that the card gets the average of those points, rounded down. It's proved too that only an exact
-marker earns 100, that one that's no further off in position or weight never earns less, and that
-more points never mean a worse grade. Measuring how far off a marker is, the exact points in
-between, the grades' limits, and that a tie goes to the nearer pairs are only tested.
+proved that each marker and each asteroid is used once, that no other pairing earns more points,
+that a tie goes to the nearer pairs, and that the card gets the average of those points, rounded
+down. A marker's distance, its exact points and the grades' limits are proved too, as is that only
+an exact marker earns 100, that one that's no further off in position or weight never earns less,
+and that more points never mean a worse grade. Adding up a card is only tested.
 
 **A round is used only if every asteroid visibly bends at least one shot.** Here that means that
 some ball:
@@ -46,19 +50,37 @@ some ball:
 - gets at least 40 yards to one side of where it would have been without it.
 
 This is checked each time that a round is made, and it's proved that no round can exist without
-passing the check. The check's own geometry is only tested, and so is that a fair round is always
-found. slow/every_course.sh lays out all 89,991 holes, and confirms by a separate measure that a
-ball curves near each asteroid and that none hits one.
+meeting it, with these very numbers. The proof shares its sums for an angle, a distance and a pull
+with the check, so those are only tested, and so is that a fair round is always found. The tests
+measure the rule again with their own geometry, and confirm that no ball hits a rock. They do that
+for courses 1 to 40 and a sample of the rest, and slow/every_course.sh does it for all 89,991 holes.
+
+**A course number always means the same course.** This is only tested, against fingerprints of each
+hole's asteroids, its shots and where they end. The tests compare 303 courses, both natively and as
+the JavaScript that players get, and slow/every_course.sh compares all 9,999 natively.
+
+**Balls leave no trails, and the asteroids are unseen until the lights come on.** It's proved that
+in a game the lights are on just when the guess is locked in, that the code that paints trails and
+rocks never runs in the dark, and that with the lights on it's called for every asteroid of the
+hole. What reaches the pixels is only tested, as is that no other code gives anything away. The
+tests sample the dark range along the flights and at the rocks, and expect it to look just like
+another course's, except in the glow of a ball. They then find each rock, trail, ring and parting of
+a hole with three asteroids.
 
 **A guess is final.** It's proved that no move in a game changes a locked guess or a score that's on
-the card, that a guess is locked in only with a marker for each asteroid, and that a hole's count of
-volleys never passes its allowance.
+the card or gives back a volley, that a guess is locked in just when it has a marker for each
+asteroid, that a hole's count of volleys never passes its allowance, and that each move that's
+allowed takes effect. It's proved too that the question before a new course is skipped only if the
+card is untouched or finished. That the answer is obeyed, and that each volley that's shown in the
+dark is counted, are only tested. The compiler limits who may start a course or a volley.
 
-**The page itself is only tested.** Page tests read back the scores and lists, and sample the canvas
-for balls, markers, rocks, trails and partings. They check that a ball leaves no trail and that an
-asteroid is unseen until the guess is locked in. They also try interrupted drags, two tabs, reloads,
-full storage and a small phone. The words that are painted on the canvas were only checked by eye,
-and nobody has listened to the sounds.
+**The sound can be turned off.** It's proved that no note is started while it's off. One that has
+begun, or the rest of a score's short tune, plays out. The button, and which notes are played when,
+are only tested. Nobody has listened to them.
+
+**The rest of the page is only tested.** Page tests read back the scores and lists. They also try
+interrupted drags, two tabs, reloads, full storage and a small phone. The words that are painted on
+the canvas were only checked by eye.
 
 ## Choices where the brief is silent
 
@@ -71,7 +93,8 @@ and nobody has listened to the sounds.
 
 In site/src, rules/ has the physics, the courses and the scoring, with no vars or views. state/ has
 what the page remembers, paint/ draws the canvas, views/ has the markup, and words.stet has the
-phrases. A change to the physics or to rules/course.stet changes what each course number means.
+phrases. A change to the physics or to rules/course.stet changes what each course number means,
+and the fingerprints in rules/course.tests then fail.
 
 The page uses Stet's look, icons, dialogs, toasts, tooltips, shortcuts and data table. It leaves out
 extra/gestures, which pans and zooms a whole picture, since the range stays still and a drag holds
