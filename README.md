@@ -68,7 +68,7 @@ another course's, except in the glow of a ball. They then find each rock, trail,
 a hole with three asteroids.
 
 **A guess is final.** It's proved that no move in a game changes a locked guess or a score that's on
-the card or gives back a volley, that a guess is locked in just when it has a marker for each
+the card or gives back a volley, that a guess can be locked in just when it has a marker for each
 asteroid, that a hole's count of volleys never passes its allowance, and that each move that's
 allowed takes effect. It's proved too that the question before a new course is skipped only if the
 card is untouched or finished. That the answer is obeyed, and that each volley that's shown in the
