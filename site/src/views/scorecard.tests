@@ -103,3 +103,21 @@ test "a friend who follows a challenge finds the asteroid in the same place" {
   friend.click("Lock in my guess")
   expect friend.is_visible("100 of 100 points")
 }
+
+test "giving up one card doesn't throw away another that a second tab has saved meanwhile" {
+  first = resume(game_after([96]))
+  first.visit("/?course=7")
+  second = open_tab("/?course=7")
+  second.click("Give up this card")
+  for key in ["a", "l", "n"] { second.press(key) }
+  played = saved_game(second)
+  first.click("Give up this card")
+  expect played.course == 7 and played.hole == 2 and saved_game(first) == played
+}
+
+test "Tee off doesn't throw away a card that its tab hasn't heard of" {
+  tab = open_tab("/")
+  tab.store(:local, "game", json.encode(game_after([90, 80])), is_heard: false)
+  tab.click("Tee off")
+  expect saved_game(tab) == game_after([90, 80]) and tab.is_visible("Hole 3 of 9")
+}
