@@ -29,12 +29,8 @@ claim never uses scene.paint except [stage.animate]
 // Every note goes by way of the function that asks whether the sound is on.
 claim never uses Speaker except [sounds.sound]
 
-// Only these replace a card. Two ask first, and Tee off is shown only when there's no card to lose.
-claim never uses session.start except [
-  courses.follow_invitation,
-  courses.start_another,
-  courses.tee_off,
-]
+// Only this replaces a card, and its claims say when.
+claim never uses session.start except [courses.leave_for]
 
 // Only these set the balls off: a volley that has been counted, and the replay.
 claim never uses playback.play except [moves.hit, moves.lock_in, moves.toggle_replay]

@@ -112,3 +112,18 @@ pub fn Game.next_hole(edit self) {
   if not @is_locked() or @is_over() { return }
   self = Game { course: @course, hole: @hole + 1, card: @card }
 }
+
+// Starts a course in place of the saved game. The player has agreed to lose `given_up`, but another
+// tab may have played on since they were asked.
+pub fn start_over(edit saved: Game, number: CourseNumber, given_up: Game) -> Bool {
+  // No score, marker or volley is lost but those of the game that was given up.
+  claim result
+    == (old saved == given_up
+      or (old saved.card.is_empty()
+        and old saved.markers.is_empty()
+        and old saved.volleys_used == 0))
+  claim saved == if result { Game { course: number } } else { old saved }
+
+  saved = Game(number)
+  true
+}

@@ -4,6 +4,7 @@ import router
 import widgets/dialog
 import widgets/toasts
 import ../rules/course { CourseNumber, course_count }
+import ../rules/game { Game }
 import ../words
 import ./playback
 import ./session
@@ -18,12 +19,12 @@ fn read_course(text: Text?) -> CourseNumber? { CourseNumber.of(try text?.to_int(
 task follow_invitation {
   number = @invitation else return
   if not session.has_begun { return }
-  if number != session.course_number and await may_leave("Play course {number}?") { begin(number) }
+  if number != session.course_number { await leave_for(number, "Play course {number}?") }
   router.replace("/")
 }
 
 pub fn tee_off() {
-  begin(@invitation else (1 + Random.below(course_count)))
+  await leave_for(@invitation else (1 + Random.below(course_count)), "Start a new course?")
   router.replace("/")
   Window.focus("hit")
 }
@@ -33,39 +34,41 @@ pub action start_another() {
 
   // This counts on from the present course, so it never picks that one again.
   number = (session.course_number + Random.below(course_count - 1)) % course_count + 1
-  if await may_leave("Start a new course?") { begin(number) }
+  await leave_for(number, "Start a new course?")
 }
 
-fn may_leave(question: Str) -> Bool {
-  claim if result {
-    nothing_to_lose() returned true or dialog.confirm returned true
-  }
+fn leave_for(number: CourseNumber, question: Str) {
+  // The answer is obeyed, and covers only the game that the question was about.
+  claim before session.start(_, given_up) { last may_leave(playing: given_up) returned true }
+  claim after may_leave(_, _) returned true { session.start(number: number) called }
 
-  if nothing_to_lose() { return true }
-  detail =
-    "You're on hole {session.hole} of course {session.course_number}, and will lose that card."
+  playing = copy session.current
+  if not await may_leave(playing, question) { return }
+  if session.start(number, playing) {
+    playback.finish()
+    sheets.close()
+  }
+}
+
+fn may_leave(playing: Game, question: Str) -> Bool {
+  claim result == (nothing_to_lose(playing: playing) returned true or dialog.confirm returned true)
+
+  if nothing_to_lose(playing) { return true }
   await dialog.confirm(
     question,
-    detail: detail,
+    detail: "You're on hole {playing.hole} of course {playing.course}, and will lose that card.",
     accept: "Give up this card",
     decline: "Keep playing",
     is_destructive: true,
   )
 }
 
-fn nothing_to_lose() -> Bool {
-  spec playing = session.current
+fn nothing_to_lose(playing: Game) -> Bool {
   claim result
     == (playing.card.size == 9
       or (playing.card.is_empty() and playing.markers.is_empty() and playing.volleys_used == 0))
 
-  session.current.is_untouched() or session.current.is_over()
-}
-
-fn begin(number: CourseNumber) {
-  playback.finish()
-  session.start(number)
-  sheets.close()
+  playing.is_untouched() or playing.is_over()
 }
 
 pub action share() {

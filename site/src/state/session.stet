@@ -15,7 +15,10 @@ pub live course_number = @current.course
 pub live hole = @current.hole
 pub live round = round_at(@course_number, @hole)
 
-pub fn start(number: CourseNumber) { @saved.set(Game(number)) }
+pub fn start(number: CourseNumber, given_up: Game) -> Bool {
+  @saved.change(it => game.start_over(edit it, number, given_up))
+}
+
 pub fn use_volley() -> Bool { @saved.change(it => it.use_volley()) }
 pub fn put_marker(index: Int, marker: Mass) { @saved.change(it => it.put_marker(index, marker)) }
 pub fn remove_marker(index: Int) { @saved.change(it => it.remove_marker(index)) }

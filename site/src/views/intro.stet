@@ -21,7 +21,7 @@ pub view Intro() {
     </p>
     <h2>"Something out there is bending the shots."</h2>
   </hgroup>
-  <button class="hit" on.click={courses.tee_off()}>
+  <button class="hit" on.click={await courses.tee_off()}>
     "Tee off"<Icon name={icons.arrow_right}/>
   </button>
   <ol class="lessons">
