@@ -29,7 +29,7 @@ claim never uses scene.paint except [stage.animate]
 // Every note goes by way of the function that asks whether the sound is on.
 claim never uses Speaker except [sounds.sound]
 
-// Only this replaces a card, and its claims say when.
+// Only this replaces a card, and it has to ask for consent.
 claim never uses session.start except [courses.leave_for]
 
 // Only these set the balls off: a volley that has been counted, and the replay.

@@ -124,6 +124,7 @@ pub fn start_over(edit saved: Game, number: CourseNumber, given_up: Game) -> Boo
         and old saved.volleys_used == 0))
   claim saved == if result { Game { course: number } } else { old saved }
 
+  if saved != given_up and not saved.is_untouched() { return false }
   saved = Game(number)
   true
 }

@@ -1,11 +1,10 @@
 // Starting a course, and passing one on to a friend.
 import browser
 import router
-import widgets/dialog
 import widgets/toasts
 import ../rules/course { CourseNumber, course_count }
-import ../rules/game { Game }
 import ../words
+import ./consent
 import ./playback
 import ./session
 import ./sheets
@@ -38,37 +37,13 @@ pub action start_another() {
 }
 
 fn leave_for(number: CourseNumber, question: Str) {
-  // The answer is obeyed, and covers only the game that the question was about.
-  claim before session.start(_, given_up) { last may_leave(playing: given_up) returned true }
-  claim after may_leave(_, _) returned true { session.start(number: number) called }
-
-  playing = copy session.current
-  if not await may_leave(playing, question) { return }
-  if session.start(number, playing) {
+  agreed = await consent.ask(copy session.current, question) else return
+  if session.start(number, agreed) {
     playback.finish()
     sheets.close()
+  } else {
+    toasts.show("Another tab has played on, so its card has been kept.")
   }
-}
-
-fn may_leave(playing: Game, question: Str) -> Bool {
-  claim result == (nothing_to_lose(playing: playing) returned true or dialog.confirm returned true)
-
-  if nothing_to_lose(playing) { return true }
-  await dialog.confirm(
-    question,
-    detail: "You're on hole {playing.hole} of course {playing.course}, and will lose that card.",
-    accept: "Give up this card",
-    decline: "Keep playing",
-    is_destructive: true,
-  )
-}
-
-fn nothing_to_lose(playing: Game) -> Bool {
-  claim result
-    == (playing.card.size == 9
-      or (playing.card.is_empty() and playing.markers.is_empty() and playing.volleys_used == 0))
-
-  playing.is_untouched() or playing.is_over()
 }
 
 pub action share() {

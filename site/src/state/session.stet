@@ -3,6 +3,7 @@ import storage
 import ../rules/course { CourseNumber, round_at }
 import ../rules/game { Game }
 import ../rules/range { Mass }
+import ./consent { Consent }
 
 live saved = storage.slot("game", Game(1))
 
@@ -15,8 +16,8 @@ pub live course_number = @current.course
 pub live hole = @current.hole
 pub live round = round_at(@course_number, @hole)
 
-pub fn start(number: CourseNumber, given_up: Game) -> Bool {
-  @saved.change(it => game.start_over(edit it, number, given_up))
+pub fn start(number: CourseNumber, consent: Consent) -> Bool {
+  @saved.change(it => game.start_over(edit it, number, consent.given_up))
 }
 
 pub fn use_volley() -> Bool { @saved.change(it => it.use_volley()) }

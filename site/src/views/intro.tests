@@ -26,6 +26,14 @@ test "a new player who follows a link plays its course" {
   expect tab.stored(:local, "game") == json.encode(Game(42)) and tab.address() == "/"
 }
 
+// Until a game is saved, an untouched course 1 stands in for it.
+test "course 1 starts and is saved like any other" {
+  tab = open_tab("/?course=1")
+  tab.click("Tee off")
+  tab.reload()
+  expect tab.is_visible("Hole 1 of 9") and tab.stored(:local, "game") == json.encode(Game(1))
+}
+
 test "a saved game that can't be read leads back to the first screen" {
   tab = open_blank_tab()
   tab.store(:local, "game", `{"course":42,"hole":12}`)

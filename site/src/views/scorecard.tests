@@ -113,6 +113,7 @@ test "giving up one card doesn't throw away another that a second tab has saved 
   played = saved_game(second)
   first.click("Give up this card")
   expect played.course == 7 and played.hole == 2 and saved_game(first) == played
+  expect first.is_visible("Another tab has played on, so its card has been kept.")
 }
 
 test "Tee off doesn't throw away a card that its tab hasn't heard of" {

@@ -1,0 +1,33 @@
+// Asking before a card is lost.
+import widgets/dialog
+import ../rules/game { Game }
+
+// It takes one of these to start a course, and only `ask` makes them. So the answer can't be
+// ignored, and it covers just the game that the question was about.
+pub check Consent { pub given_up: Game }
+
+pub fn ask(playing: Game, question: Str) -> Consent? {
+  claim if result is some(consent) {
+    consent.given_up == playing
+      and (nothing_to_lose(playing: playing) returned true or dialog.confirm returned true)
+  }
+
+  is_given_up = nothing_to_lose(playing)
+    or await dialog.confirm(
+      question,
+      detail: "You're on hole {playing.hole} of course {playing.course}, and will lose that card.",
+      accept: "Give up this card",
+      decline: "Keep playing",
+      is_destructive: true,
+    )
+
+  if is_given_up { Consent { given_up: playing } } else { none }
+}
+
+fn nothing_to_lose(playing: Game) -> Bool {
+  claim result
+    == (playing.card.size == 9
+      or (playing.card.is_empty() and playing.markers.is_empty() and playing.volleys_used == 0))
+
+  playing.is_untouched() or playing.is_over()
+}
