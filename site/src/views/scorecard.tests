@@ -122,3 +122,17 @@ test "Tee off doesn't throw away a card that its tab hasn't heard of" {
   tab.click("Tee off")
   expect saved_game(tab) == game_after([90, 80]) and tab.is_visible("Hole 3 of 9")
 }
+
+test "a link doesn't throw away a finished card unasked" {
+  tab = resume(guessed(eight_holes, [(0, 0, 0), (0, 0, 0), (0, 0, 0)]))
+  tab.click("Lock in my guess")
+  finished = saved_game(tab)
+  tab.visit("/?course=7")
+  expect saved_game(tab) == finished
+  expect tab.is_visible("You've finished course 42, and will lose that card.")
+  tab.click("Keep this card")
+  expect saved_game(tab) == finished
+  tab.visit("/?course=7")
+  tab.click("Give up this card")
+  expect saved_game(tab) == Game(7)
+}
