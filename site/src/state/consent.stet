@@ -1,6 +1,7 @@
 // Asking before a card is lost.
 import widgets/dialog
 import ../rules/game { Game }
+import ./sheets
 
 // It takes one of these to start a course, and only `ask` makes them. So the answer can't be
 // ignored, and it covers just the game that the question was about.
@@ -25,8 +26,9 @@ pub fn ask(playing: Game, question: Str) -> Consent? {
 }
 
 fn nothing_to_lose(playing: Game) -> Bool {
+  // A finished card goes unasked only while the player is looking at it.
   claim result
-    == (playing.card.size == 9
+    == ((playing.card.size == 9 and sheets.shown == :scorecard)
       or (playing.card.is_empty() and playing.markers.is_empty() and playing.volleys_used == 0))
 
   playing.is_untouched() or playing.is_over()
