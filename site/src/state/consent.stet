@@ -13,14 +13,15 @@ pub fn ask(playing: Game, question: Str) -> Consent? {
       and (nothing_to_lose(playing: playing) returned true or dialog.confirm returned true)
   }
 
-  is_given_up = nothing_to_lose(playing)
-    or await dialog.confirm(
-      question,
-      detail: "You're on hole {playing.hole} of course {playing.course}, and will lose that card.",
-      accept: "Give up this card",
-      decline: "Keep playing",
-      is_destructive: true,
-    )
+  if nothing_to_lose(playing) { return Consent { given_up: playing } }
+  progress = if playing.is_over() { "You've finished" } else { "You're on hole {playing.hole} of" }
+  is_given_up = await dialog.confirm(
+    question,
+    detail: "{progress} course {playing.course}, and will lose that card.",
+    accept: "Give up this card",
+    decline: if playing.is_over() { "Keep this card" } else { "Keep playing" },
+    is_destructive: true,
+  )
 
   if is_given_up { Consent { given_up: playing } } else { none }
 }
@@ -31,5 +32,5 @@ fn nothing_to_lose(playing: Game) -> Bool {
     == ((playing.card.size == 9 and sheets.shown == :scorecard)
       or (playing.card.is_empty() and playing.markers.is_empty() and playing.volleys_used == 0))
 
-  playing.is_untouched() or playing.is_over()
+  playing.is_untouched() or (playing.is_over() and sheets.shown == :scorecard)
 }
