@@ -137,3 +137,11 @@ test "a marker is drawn under the pointer, as large as its weight, even before i
   expect is_blue(tab, Vector { x: 225.0, y: 83.0 }) and is_blue(tab, Vector { x: 309.0, y: 130.0 })
   expect not is_blue(tab, Vector { x: 450.0, y: 258.0 })
 }
+
+test "a double click on Remove takes one marker, and not the next as well" {
+  tab = resume(game_after([50, 50]))
+  click_range(tab, 300.0, 100.0)
+  click_range(tab, 700.0, 300.0)
+  tab.double_click("Remove marker A")
+  expect marker_cards(tab) == ["A 700 yd out, center 50 Mt"]
+}
