@@ -1,5 +1,5 @@
 import json
-import test_tabs { css, open_tab, wait }
+import test_tabs { BrowserTab, css, open_tab, wait }
 import ./helpers { game_after, guessed, is_gold, resume, whole_volley }
 import ./rules/course { round_at }
 import ./rules/flight { fly }
@@ -88,4 +88,29 @@ test "nothing breaks under random presses" {
   tab = resume(game_after([50, 50]))
   tab.set_frame_rate(2)
   tab.run_random_steps(60)
+}
+
+// The screen's text has each button in brackets, with its state after a comma.
+fn enabled_buttons(tab: BrowserTab) -> List<Text> {
+  labels = tab.screen().split('[').list()[1..].map(rest => Text(rest.cut(']').0))
+  labels.filter(label => not label.ends_with(", disabled")).map(label => Text(label.cut(':').0))
+}
+
+test "a double click on any button does to the game just what one click does" {
+  set_time_limit(240s)
+  var playing = guessed(List.filled(6, 50), [(0, 0, 0), (90, 0, 0), (0, 90, 9)])
+  for _ in 0..each(0, 1, 2) { playing.remove_marker(0) }
+  if each(false, true) and not playing.lock_in() { return }
+  tab = resume(playing)
+  for button in enabled_buttons(tab) {
+    outcomes = [false, true].map(is_double => {
+      tab.store(:local, "game", json.encode(playing))
+      tab.store(:local, "muted", none)
+      tab.reload()
+      if is_double { tab.double_click(button) } else { tab.click(button) }
+      (button, tab.stored(:local, "game"))
+    })
+
+    expect outcomes[1] == outcomes[0]
+  }
 }
