@@ -63,7 +63,9 @@ view MarkerCard(index: Int, marker: Mass) {
   >
     <span class="letter">{@letter}</span>
     <span class="place">{words.place(marker)}</span>
+    // The key replaces the button when a marker goes, so a double click can't take the next one.
     <button
+      key={guess.markers.size}
       class="ghost icon small"
       aria-label="Remove marker {@letter}"
       on.click={guess.remove(index)}
