@@ -145,3 +145,13 @@ test "a double click on Remove takes one marker, and not the next as well" {
   tab.double_click("Remove marker A")
   expect marker_cards(tab) == ["A 700 yd out, center 50 Mt"]
 }
+
+test "a marker that's added after a removal doesn't hide the one that was left" {
+  tab = resume(game_after([50, 50]))
+  for button in ["Add marker A", "Add marker B", "Remove marker A", "Add marker B"] {
+    wait(1s)
+    tab.click(button)
+  }
+
+  expect marker_cards(tab) == ["A 450 yd out, 150 left 50 Mt", "B 450 yd out, center 50 Mt"]
+}
