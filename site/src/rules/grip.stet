@@ -1,5 +1,6 @@
 // How a marker is taken hold of, moved and sized.
 import ./range { Mass }
+import ./scoring { yards_between }
 import ./vector { Vector }
 
 pub const first_weight = 50
@@ -47,6 +48,16 @@ pub fn Grip.dragged_to(self, point: Vector) -> Mass {
 }
 
 pub fn new_marker(point: Vector) -> Mass { moved(Mass { x: 0, y: 0, weight: first_weight }, point) }
+
+// Markers that are added without a pointer start side by side, halfway down the range.
+pub fn marker_beside(others: [Mass]) -> Mass {
+  require others.size < 3
+
+  // Its center is outside even the heaviest marker's circle, which reaches 42 yards.
+  claim every other in others { yards_between(result, other) >= 75 }
+
+  Mass { x: 450, y: [300, 150, 450][others.size], weight: first_weight }
+}
 
 // A marker stops at the edge of the range.
 pub fn moved(marker: Mass, by: Vector) -> Mass {

@@ -37,13 +37,9 @@ pub fn put(index: Int, marker: Mass) {
   session.put_marker(index, marker)
 }
 
-// Markers that are added without a pointer start side by side, halfway down the range.
 pub fn add() {
   cancel_drag()
-  index = @markers.size
-  if session.current.markers_left() > 0 {
-    put(index, new_marker(Vector { x: 450.0, y: [300.0, 150.0, 450.0][index] }))
-  }
+  if session.current.markers_left() > 0 { put(@markers.size, grip.marker_beside(@markers)) }
 }
 
 pub fn select_next() { select(((@selected else return) + 1) % @markers.size) }
