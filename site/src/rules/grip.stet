@@ -56,7 +56,10 @@ pub fn marker_beside(others: [Mass]) -> Mass {
   // Its center is outside even the heaviest marker's circle, which reaches 42 yards.
   claim every other in others { yards_between(result, other) >= 75 }
 
-  Mass { x: 450, y: [300, 150, 450][others.size], weight: first_weight }
+  // Each has a spot of its own, and takes another if that's crowded. Two can't crowd all three.
+  spots = [300, 150, 450].map(y => Mass { x: 450, y, weight: first_weight })
+  clear = spots.filter(spot => others.all(other => yards_between(spot, other) >= 75))
+  if clear.has(spots[others.size]) { spots[others.size] } else { clear[0] }
 }
 
 // A marker stops at the edge of the range.

@@ -26,3 +26,8 @@ test "where markers overlap, the nearer one is held" {
 }
 
 test "a knob is always on the range" (any_marker: Mass) { expect range.contains(knob(any_marker)) }
+
+test "there's always a clear spot for another marker" (first: range.Across, second: range.Across) {
+  others = [Mass { ..marker, x: 450, y: first }, Mass { ..marker, x: 450, y: second }]
+  expect others.all(other => (marker_beside(others).y - other.y).abs() >= 75)
+}
