@@ -88,3 +88,14 @@ test "no key sets the balls off once the volleys have run out" {
     expect tab.has_text(css(".advice"), "Press the range")
   }
 }
+
+// This hole's asteroid is 717 yards out, in the center, and weighs 68 Mt.
+test "the keys alone can earn full points, as the mouse can" {
+  set_time_limit(120s)
+  tab = resume(Game(42))
+  for (key, times) in [("a", 1), ("right", 53), ("shift+right", 2), (".", 18), ("l", 1)] {
+    for _ in 0..times { tab.press(key) }
+  }
+
+  expect tab.texts(css(".pairs li")) == ["A Dead center 100 points Guessed 68, was 68 Mt"]
+}
