@@ -1,6 +1,8 @@
+import json
 import test_tabs { css, wait }
 import ../helpers { game_after, marker_cards, point_at, resume, whole_volley }
 import ../rules/game { Game }
+import ../rules/range { Mass }
 
 with test_tabs
 
@@ -98,4 +100,25 @@ test "the keys alone can earn full points, as the mouse can" {
   }
 
   expect tab.texts(css(".pairs li")) == ["A Dead center 100 points Guessed 68, was 68 Mt"]
+}
+
+// With these six steps, any marker can be turned into any other.
+test "some key makes each of the smallest changes to a marker, whichever way up the range is" {
+  set_time_limit(120s)
+  var playing = Game(42)
+  playing.put_marker(0, Mass { x: 400, y: 200, weight: 50 })
+  tab = resume(playing)
+  tab.resize(each(1280, 390), 800)
+  wait(200ms)
+  reached = guessing.flat_map(command => {
+    tab.store(:local, "game", json.encode(playing))
+    tab.press(command.keys)
+    json.decode<Game>(tab.stored(:local, "game") else "").markers
+  })
+
+  for step in [-1, 1] {
+    expect reached.has(Mass { x: 400 + step, y: 200, weight: 50 })
+    expect reached.has(Mass { x: 400, y: 200 + step, weight: 50 })
+    expect reached.has(Mass { x: 400, y: 200, weight: 50 + step })
+  }
 }
