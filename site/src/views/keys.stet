@@ -7,8 +7,7 @@ import ../state/session
 import ../state/sheets
 import ./stage
 
-const step_yards = 5.0
-
+// A nudge is in yards, the way that they lie on the screen.
 pub type Action =
   | hit
   | add
@@ -27,10 +26,14 @@ const guessing: List<Command<Action>> = [
   Command { id: :add, label: "Add a marker", keys: "a" },
   Command { id: :select_next, label: "Select the next marker", keys: "s" },
   Command { id: :remove, label: "Remove it", keys: "x" },
-  Command { id: :nudge(Vector { x: -1.0 }), label: "Move it left", keys: "left" },
-  Command { id: :nudge(Vector { x: 1.0 }), label: "Move it right", keys: "right" },
-  Command { id: :nudge(Vector { y: -1.0 }), label: "Move it up", keys: "up" },
-  Command { id: :nudge(Vector { y: 1.0 }), label: "Move it down", keys: "down" },
+  Command { id: :nudge(Vector { x: -5.0 }), label: "Move it left", keys: "left" },
+  Command { id: :nudge(Vector { x: 5.0 }), label: "Move it right", keys: "right" },
+  Command { id: :nudge(Vector { y: -5.0 }), label: "Move it up", keys: "up" },
+  Command { id: :nudge(Vector { y: 5.0 }), label: "Move it down", keys: "down" },
+  Command { id: :nudge(Vector { x: -1.0 }), label: "Move it left a yard", keys: "shift+left" },
+  Command { id: :nudge(Vector { x: 1.0 }), label: "Move it right a yard", keys: "shift+right" },
+  Command { id: :nudge(Vector { y: -1.0 }), label: "Move it up a yard", keys: "shift+up" },
+  Command { id: :nudge(Vector { y: 1.0 }), label: "Move it down a yard", keys: "shift+down" },
   Command { id: :weigh(-1), label: "Make it lighter", keys: "," },
   Command { id: :weigh(1), label: "Make it heavier", keys: "." },
   Command { id: :cancel_drag, label: "Cancel a drag", keys: "escape" },
@@ -62,7 +65,7 @@ fn run(chosen: Action) {
     :hit => moves.hit()
     :add => guess.add()
     :select_next => guess.select_next()
-    :nudge(direction) => guess.nudge(stage.camera.direction_on_range(direction) * step_yards)
+    :nudge(yards) => guess.nudge(stage.camera.direction_on_range(yards))
     :weigh(megatons) => guess.weigh(megatons)
     :remove => guess.remove(guess.selected else return)
     :cancel_drag => guess.cancel_drag()
