@@ -122,3 +122,11 @@ test "some key makes each of the smallest changes to a marker, whichever way up 
     expect reached.has(Mass { x: 400, y: 200, weight: 50 + step })
   }
 }
+
+test "after a slider has been used, the arrows move the next marker that's added" {
+  tab = resume(game_after([50, 50]))
+  tab.press("a")
+  tab.press_in("Weight of marker A", "right")
+  for key in ["a", "right"] { tab.press(key) }
+  expect marker_cards(tab) == ["A 450 yd out, center 51 Mt", "B 455 yd out, 150 left 50 Mt"]
+}
