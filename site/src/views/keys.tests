@@ -130,3 +130,17 @@ test "after a slider has been used, the arrows move the next marker that's added
   for key in ["a", "right"] { tab.press(key) }
   expect marker_cards(tab) == ["A 450 yd out, center 51 Mt", "B 455 yd out, 150 left 50 Mt"]
 }
+
+test "wherever the focus was left, a key changes the selected marker and no other" {
+  set_time_limit(120s)
+  tab = resume(game_after([50, 50]))
+  for key in ["a", "a"] { tab.press(key) }
+  tab.focus(each("Hit the balls", "Remove marker A", "Weight of marker A"))
+  if not tab.has_text(css(".selected .letter"), "B") { tab.press("s") }
+  for command in guessing.filter(command => command.id is :nudge(_) | :weigh(_)) {
+    before = marker_cards(tab)
+    tab.press(command.keys)
+    after = marker_cards(tab)
+    expect after[0] == before[0] and after[1] != before[1]
+  }
+}
