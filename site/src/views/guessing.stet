@@ -52,12 +52,13 @@ view Volleys() {
   </div>
 }
 
-// The slider keeps the arrow keys to itself, which would otherwise move the marker.
+// While its marker is selected, the slider keeps the arrow keys, which would otherwise move it.
 view MarkerCard(index: Int, marker: Mass) {
   live letter = words.letter(index)
+  live is_selected = guess.selected == index
 
   <li
-    class.selected={guess.selected == index}
+    class.selected={@is_selected}
     on.focusin={guess.select(index)}
     on.click={guess.select(index)}
   >
@@ -79,7 +80,7 @@ view MarkerCard(index: Int, marker: Mass) {
       max={range.heaviest}
       value={marker.weight}
       on.input={guess.put(index, Mass { ..marker, weight: value })}
-      on.keydown={if event.key.starts_with("Arrow") { event.stop_propagation() }}
+      on.keydown={if @is_selected and event.key.starts_with("Arrow") { event.stop_propagation() }}
     />
     <span class="weight">"{marker.weight} Mt"</span>
   </li>
