@@ -168,3 +168,20 @@ test "in the replay, each shot's ring is where the markers have pulled it to" {
     expect ahead.any(point => is_blue(tab, point))
   }
 }
+
+test "the yardage signs aren't cut off on a narrow phone" {
+  set_time_limit(120s)
+  tab = resume(Game(42))
+  tab.resize(340, 760)
+  wait(200ms)
+  box = tab.bounding_box(canvas())
+  level = Camera { width: box.width, height: box.height }.to_screen(Vector { x: 400.0 }).y
+
+  // Whether the green of the sign at 400 yards shows this many pixels from the edge.
+  is_inked = [1.0, 8.0, 9.0].map(inset => [-3.0, -2.0, -1.0, 0.0, 1.0, 2.0].any(rise => {
+    color = tab.color_at(canvas(), box.width - inset, level + rise)
+    color.a > 150 and color.g > color.b + 20
+  }))
+
+  expect not is_inked[0] and is_inked[1..].has(true)
+}
