@@ -62,8 +62,8 @@ pub fn Brush.polygon(self, points: [Vector], color: Str) {
 }
 
 pub fn Brush.label(self, center: Vector, text: Str, ink: Ink, opacity: F64, size: Int = 12) {
-  at = @camera.to_screen(center)
   @pen.font = "600 {size}px system-ui, sans-serif"
+  at = @camera.place_words(center, Vector { x: @pen.measure_text(text).width, y: F64(size) })
   @pen.text_align = :center
   @pen.text_baseline = :middle
 

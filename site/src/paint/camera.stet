@@ -23,6 +23,9 @@ pub fn Camera.to_screen(self, point: Vector) -> Vector {
   @middle() + if @is_upright() { Vector { x: offset.y, y: -offset.x } } else { offset }
 }
 
+// Where on the screen to center words that stand at this point and take up `size` pixels.
+pub fn Camera.place_words(self, point: Vector, size: Vector) -> Vector { @to_screen(point) }
+
 pub fn Camera.to_range(self, pixel: Vector) -> Vector {
   focus + @direction_on_range(pixel - @middle()) / @scale()
 }

@@ -57,11 +57,7 @@ view MarkerCard(index: Int, marker: Mass) {
   live letter = words.letter(index)
   live is_selected = guess.selected == index
 
-  <li
-    class.selected={@is_selected}
-    on.focusin={guess.select(index)}
-    on.click={guess.select(index)}
-  >
+  <li class.selected={@is_selected} on.focusin={guess.select(index)} on.click={guess.select(index)}>
     <span class="letter">{@letter}</span>
     <span class="place">{words.place(marker)}</span>
     // The key replaces the button when a marker goes, so a double click can't take the next one.
