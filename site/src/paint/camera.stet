@@ -23,8 +23,12 @@ pub fn Camera.to_screen(self, point: Vector) -> Vector {
   @middle() + if @is_upright() { Vector { x: offset.y, y: -offset.x } } else { offset }
 }
 
-// Where on the screen to center words that stand at this point and take up `size` pixels.
-pub fn Camera.place_words(self, point: Vector, size: Vector) -> Vector { @to_screen(point) }
+// Where on the screen to center words that stand at this point and take up `size` pixels. They
+// don't shrink with the range, so they're moved in if they would come within two pixels of an edge.
+pub fn Camera.place_words(self, point: Vector, size: Vector) -> Vector {
+  (at, room) = (@to_screen(point), size / 2.0 + Vector { x: 2.0, y: 2.0 })
+  Vector { x: max(room.x, min(at.x, @width - room.x)), y: max(room.y, min(at.y, @height - room.y)) }
+}
 
 pub fn Camera.to_range(self, pixel: Vector) -> Vector {
   focus + @direction_on_range(pixel - @middle()) / @scale()
