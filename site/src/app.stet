@@ -33,7 +33,7 @@ claim never uses Speaker except [sounds.sound]
 claim never uses session.start except [courses.leave_for]
 
 // Only these set the balls off: a volley that has been counted, and the replay.
-claim never uses playback.play except [moves.hit, moves.lock_in, moves.toggle_replay]
+claim never uses playback.play except [playback.hit, playback.replay]
 
 with Speaker = WebAudio {}
 

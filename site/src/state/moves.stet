@@ -11,20 +11,16 @@ pub live can_hit =
   session.is_guessing and session.current.volleys_left() > 0 and not playback.is_running
 
 pub fn hit() {
-  if @can_hit and session.use_volley() { playback.play() }
+  if @can_hit and session.use_volley() is some(counted) { playback.hit(counted) }
 }
 
 pub fn lock_in() {
   guess.let_go()
   if not session.lock_in() { return }
-  playback.play()
+  playback.replay()
   answer.light_up()
   if session.current.hole_score() is some(score) { sounds.announce(grade_of(score)) }
   Window.focus("verdict")
-}
-
-pub fn toggle_replay() {
-  if session.current.is_locked() { playback.toggle() }
 }
 
 // After the last hole, what comes next is the scorecard.

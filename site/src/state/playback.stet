@@ -3,7 +3,7 @@ import ../rules/flight { ticks_per_second }
 import ../rules/replay { replay_all }
 import ../rules/volley
 import ./guess
-import ./session
+import ./session { CountedVolley }
 import ./sheets
 import ./sounds
 
@@ -19,7 +19,16 @@ pub var is_running = false
 pub live time = min(@clock else @duration, @duration)
 pub live percent = @time / @duration * 100.0
 
-pub fn play() {
+pub fn hit(_counted: CountedVolley) { play() }
+
+// The replay's controls do nothing in the dark, where they would give a free look at the balls.
+pub fn replay() {
+  claim if not old session.current.is_locked() { play never called }
+
+  if session.current.is_locked() { play() }
+}
+
+fn play() {
   @clock = 0.0
   @is_running = true
 }
@@ -30,10 +39,20 @@ pub fn finish() {
 }
 
 pub fn toggle() {
-  if @clock is none { play() } else { @is_running = not @is_running }
+  claim if not old session.current.is_locked() {
+    identical(@clock, old @clock) and @is_running == old @is_running
+  }
+
+  if not session.current.is_locked() { return }
+  if @clock is none { replay() } else { @is_running = not @is_running }
 }
 
 pub fn seek(to_percent: F64) {
+  claim if not old session.current.is_locked() {
+    identical(@clock, old @clock) and @is_running == old @is_running
+  }
+
+  if not session.current.is_locked() { return }
   @clock = if to_percent < 100.0 { @duration * to_percent / 100.0 } else { none }
   @is_running = false
 }

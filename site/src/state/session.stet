@@ -20,7 +20,13 @@ pub fn start(number: CourseNumber, consent: Consent) -> Bool {
   @saved.change(it => game.start_over(edit it, number, consent.given_up))
 }
 
-pub fn use_volley() -> Bool { @saved.change(it => it.use_volley()) }
+// It takes one of these to hit the balls in the dark.
+pub check CountedVolley {}
+
+pub fn use_volley() -> CountedVolley? {
+  if @saved.change(it => it.use_volley()) { CountedVolley {} } else { none }
+}
+
 pub fn put_marker(index: Int, marker: Mass) { @saved.change(it => it.put_marker(index, marker)) }
 pub fn remove_marker(index: Int) { @saved.change(it => it.remove_marker(index)) }
 pub fn lock_in() -> Bool { @saved.change(it => it.lock_in()) }

@@ -3,6 +3,7 @@ import widgets/shortcuts { Command }
 import ../rules/vector { Vector }
 import ../state/guess
 import ../state/moves
+import ../state/playback
 import ../state/session
 import ../state/sheets
 import ./stage
@@ -70,7 +71,7 @@ fn run(chosen: Action) {
     :remove => guess.remove(guess.selected else return)
     :cancel_drag => guess.cancel_drag()
     :lock_in => moves.lock_in()
-    :toggle_replay => moves.toggle_replay()
+    :toggle_replay => playback.toggle()
     :go_on => moves.go_on()
     :help => sheets.open(:help)
   }

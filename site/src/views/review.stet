@@ -41,7 +41,7 @@ view ReplayControls() {
   live label = if playback.is_running { "Pause the replay" } else { "Play the replay" }
 
   <div class="replay">
-    <button class="icon" aria-label={@label} on.click={moves.toggle_replay()}>
+    <button class="icon" aria-label={@label} on.click={playback.toggle()}>
       <Icon name={if playback.is_running { icons.pause } else { icons.play }}/>
     </button>
     <input
