@@ -10,7 +10,8 @@ data Drag { pointer: Int, grip: Grip, marker: Mass }
 var drag: Drag? = none
 var last_chosen = 0
 
-pub live markers = with_drag(session.current.markers, @drag)
+pub live markers =
+  with_drag(session.current.markers, if session.is_guessing { @drag } else { none })
 
 pub live selected: Int? = if @markers.is_empty() {
   none

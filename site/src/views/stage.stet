@@ -110,6 +110,11 @@ fn current_scene() -> Scene {
     pairs == best_pairs(session.current.markers, in_play.asteroids)
   }
 
+  // The replay is of the very guess that was scored, even if a drag is still under way.
+  claim if session.has_begun and session.current.is_locked() {
+    guess.markers == session.current.markers
+  }
+
   claim if session.has_begun and result.lighting is :dark(shown, _) { shown == guess.markers }
 
   if not session.has_begun { return demo.scene_at(welcome.time) }
