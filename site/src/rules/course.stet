@@ -43,8 +43,11 @@ pub fn round_at(course: CourseNumber, hole: Hole) -> Round {
   }
 }
 
+// Stet promises that `below` gives the same numbers in every release, but not that `between` does.
+fn draw(edit rng: Rng, low: Int, high: Int) -> Int { low + rng.below(high - low + 1) }
+
 fn random_asteroid(edit rng: Rng) -> Mass {
-  Mass { x: rng.between(220, 720), y: rng.between(100, 500), weight: rng.between(25, 85) }
+  Mass { x: draw(edit rng, 220, 720), y: draw(edit rng, 100, 500), weight: draw(edit rng, 25, 85) }
 }
 
 fn are_spread_out(asteroids: [Mass]) -> Bool {
@@ -73,8 +76,8 @@ fn aim_shots(edit rng: Rng, asteroids: [Mass], count: Int) -> List<Shot>? {
 
 fn aim_shot(edit rng: Rng, asteroids: [Mass], near: Int) -> Shot? {
   for _ in 0..12 {
-    velocity = Vector { x: F64(rng.between(195, 235)), y: F64(rng.between(-45, 45)) }
-    shot = Shot { tee: near + rng.between(-25, 25), velocity }
+    velocity = Vector { x: F64(draw(edit rng, 195, 235)), y: F64(draw(edit rng, -45, 45)) }
+    shot = Shot { tee: near + draw(edit rng, -25, 25), velocity }
     if is_worth_watching(shot, asteroids) { return shot }
   }
 
