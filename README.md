@@ -23,6 +23,20 @@ It's written in Stet, whose pages are experimental. It has only been tried in Ch
     slow/every_course.sh    # checks every hole of every course
     stet release            # writes the site to site/dist
 
+## Questions for the owner
+
+- **Must a visible bend be the asteroid's own work?** The 15° below is the ball's whole turn, and
+  the other asteroids may help. On 335 of the 89,991 holes, one asteroid's own pull turns no ball by
+  as much as 10° in passing, and on course 5102's hole 7 it's under 7°. It still moves a ball by 40
+  yards. Counting only its own pull would change what some course numbers mean.
+- **May a player freeze a volley?** The help and the scorecard pause it, so that it isn't wasted,
+  but the balls show behind them. Opening and closing one steps through curves that are meant to be
+  fleeting. The balls could be hidden meanwhile.
+- **Should a reload give back a volley that it cut short?** It doesn't, since reloading would then
+  give any number of them. So an accident costs one.
+- **Should finished cards be kept?** Only the present game is saved. New course replaces a finished
+  card without asking, since it's pressed with that card in view.
+
 ## The rules, and how they're kept
 
 The proofs are about calls that return, and those about the page rest on Stet's experimental model
@@ -31,9 +45,10 @@ of vars and live values.
 **Real and guessed flights use identical launches and the same physics.** It's proved that a shot's
 two flights are one function of that same shot, given the asteroids for one and the markers for the
 other, that both start on its tee, and that these are the flights that the page hands to the painter
-for the hole in play. It's also proved that a parting is the first moment at which the two are over
-10 yards apart. That the function is gravity is only tested, tick by tick against Newton's law, and
-so is that a true guess stays with the real flights in whichever order its markers were placed.
+for the hole in play. It's also proved that the replay flies the guess that was scored, and that a
+parting is the first moment at which the two are over 10 yards apart. That the function is gravity
+is only tested, tick by tick against Newton's law, and so is that a true guess stays with the real
+flights in whichever order its markers were placed.
 
 **Markers are paired one to one with asteroids, in the way that best favors the player.** It's
 proved that each marker and each asteroid is used once, that no other pairing earns more points,
@@ -70,23 +85,37 @@ a hole with three asteroids.
 **A guess is final.** It's proved that no move in a game changes a locked guess or a score that's on
 the card or gives back a volley, that a guess can be locked in just when it has a marker for each
 asteroid, that a hole's count of volleys never passes its allowance, and that each move that's
-allowed takes effect. It's proved too that the question before a new course is skipped only if the
-card is untouched or finished. That the answer is obeyed, and that each volley that's shown in the
-dark is counted, are only tested. The compiler limits who may start a course or a volley.
+allowed takes effect. That the page calls the right move and saves it is only tested.
+
+**The balls fly in the dark only for a volley that's counted.** The compiler sees that they're hit
+only with the receipt that counting a volley gives, and it's proved that the replay's controls do
+nothing until the guess is locked in. That the receipt is given only when a volley is taken off the
+saved game, and that a replay stops when the hole changes, are only tested.
+
+**A card isn't lost unless the player gives it up.** The compiler sees that a course is started only
+with consent. It's proved that consent comes only from a yes, unless the game is untouched, or is
+finished and its scorecard is open. It's proved too that a new course replaces only an untouched
+game or the very one that was given up, so a card is kept if another tab has played on since the
+question. That this rule is given the newest save, and that a yes does start the course, are only
+tested.
 
 **The sound can be turned off.** It's proved that no note is started while it's off. One that has
 begun, or the rest of a score's short tune, plays out. The button, and which notes are played when,
-are only tested. Nobody has listened to them.
+are only tested. Nobody has listened to them. If a browser suspends the page's audio, as a phone's
+may, the page doesn't wake it, and the notes that have piled up play together if it resumes.
 
 **The rest of the page is only tested.** Page tests read back the scores and lists. They also try
-interrupted drags, two tabs, reloads, full storage and a small phone. The words that are painted on
-the canvas were only checked by eye.
+interrupted drags, double clicks, two tabs, reloads, full storage and a small phone, and that the
+keys can make any guess that the mouse can. The words that are painted on the canvas are tested to
+stay inside its edges, but what they say was only checked by eye.
 
 ## Choices where the brief is silent
 
 - A ball never collides. Real shots are aimed to miss the rocks, and a guessed one passes through a
   marker. A ball ends at the edge of the range, or after seven seconds.
-- A reload doesn't give back a volley, even one that it cut short.
+- A marker that's added by a button or a key starts at least 75 yards from the others.
+- If a new player tees off in one tab, a link that's waiting on the first screen of another isn't
+  followed until that tab is reloaded.
 - The asteroids are worked out in the browser, so the scores are on the honor system.
 
 ## The code
