@@ -23,20 +23,6 @@ It's written in Stet, whose pages are experimental. It has only been tried in Ch
     slow/every_course.sh    # checks every hole of every course
     stet release            # writes the site to site/dist
 
-## Questions for the owner
-
-- **Must a visible bend be the asteroid's own work?** The 15° below is the ball's whole turn, and
-  the other asteroids may help. On 335 of the 89,991 holes, one asteroid's own pull turns no ball by
-  as much as 10° in passing, and on course 5102's hole 7 it's under 7°. It still moves a ball by 40
-  yards. Counting only its own pull would change what some course numbers mean.
-- **May a player freeze a volley?** The help and the scorecard pause it, so that it isn't wasted,
-  but the balls show behind them. Opening and closing one steps through curves that are meant to be
-  fleeting. The balls could be hidden meanwhile.
-- **Should a reload give back a volley that it cut short?** It doesn't, since reloading would then
-  give any number of them. So an accident costs one.
-- **Should finished cards be kept?** Only the present game is saved. New course replaces a finished
-  card without asking, since it's pressed with that card in view.
-
 ## The rules, and how they're kept
 
 The proofs are about calls that return, and those about the page rest on Stet's experimental model
@@ -64,7 +50,12 @@ some ball:
 - turns toward it by 15° or more within 1⅓ seconds, all of that on the range, and
 - gets at least 40 yards to one side of where it would have been without it.
 
-This is checked each time that a round is made, and it's proved that no round can exist without
+The 15° is the ball's whole turn, and the other asteroids may help. The main pull and the 40 yards
+are the asteroid's own, and that's enough. So there's a known limit: on 335 of the 89,991 holes, one
+asteroid's own pull turns no ball by as much as 10° in passing, and on course 5102's hole 7 it's
+under 7°.
+
+The rule is checked each time a round is made, and it's proved that no round can exist without
 meeting it, with these very numbers. The proof shares its sums for an angle, a distance and a pull
 with the check, so those are only tested, and so is that a fair round is always found. The tests
 measure the rule again with their own geometry, and confirm that no ball hits a rock. They do that
@@ -109,11 +100,13 @@ interrupted drags, double clicks, two tabs, reloads, full storage and a small ph
 keys can make any guess that the mouse can. The words that are painted on the canvas are tested to
 stay inside its edges, but what they say was only checked by eye.
 
-## Choices where the brief is silent
+## Rules where the brief is silent
 
 - A ball never collides. Real shots are aimed to miss the rocks, and a guessed one passes through a
   marker. A ball ends at the edge of the range, or after seven seconds.
 - A marker that's added by a button or a key starts at least 75 yards from the others.
+- A reload doesn't give back a volley, even one that it cut short.
+- Only the present game is saved. New course replaces a finished card that's in view without asking.
 - If a new player tees off in one tab, a link that's waiting on the first screen of another isn't
   followed until that tab is reloaded.
 - The asteroids are worked out in the browser, so the scores are on the honor system.
