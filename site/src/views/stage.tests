@@ -101,6 +101,89 @@ test "during a volley every ball is seen where it is, and nothing where it has b
   }
 }
 
+const first_hole = course.round_at(42, 1)
+
+// This is where Add marker A puts it.
+const marker_a = Mass { x: 450, y: 300, weight: 50 }
+
+// Each ball that's in the air at this tick of a volley on the first hole, and its ring's center.
+fn in_the_air(tick: Int) -> List<(Vector, Vector)> {
+  var found = List<(Vector, Vector)>()
+  for index, shot in first_hole.shots {
+    (real, ghost) = (fly(shot, first_hole.asteroids), fly(shot, [marker_a]))
+    age = tick - (index + 1) * 48
+    if 0 <= age <= min(real.last_tick(), ghost.last_tick()) {
+      found.push((real.at(age), ghost.at(age)))
+    }
+  }
+
+  found
+}
+
+// A ball's glow tints a ring that's near it, so this asks only that it be bluer than red.
+fn has_ring(tab: BrowserTab, center: Vector) -> Bool {
+  rim = List.filled_by(6, angle => Vector { x: F64(angle).cos(), y: F64(angle).sin() } * 10.0)
+  colors_at(tab, rim.map(offset => center + offset))
+    .any(color => color.a > 200 and color.b > color.r + 50)
+}
+
+// Whether the balls and rings are where they should be at this tick, or up to two frames before.
+fn shows_volley_at(tab: BrowserTab, tick: Int) -> Bool {
+  [tick - 12, tick - 6, tick].map(in_the_air).any(flying => {
+    not flying.is_empty()
+      and flying.all(((ball, ring)) => is_gold(tab, ball) and has_ring(tab, ring))
+  })
+}
+
+test "behind the scorecard or the help a volley can't be seen, and then it goes on" {
+  set_time_limit(120s)
+  tab = resume(Game(42))
+  tab.click("Add marker A")
+  wait(200ms)
+
+  // These are on the balls, the rings and the lines between them, four seconds into the volley.
+  points = [228, 234, 240].flat_map(in_the_air).flat_map(((ball, ring)) => {
+    List.filled_by(5, step => ball.toward(ring, F64(step) / 4.0))
+  })
+
+  at_rest = colors_at(tab, points)
+  tab.click("Hit the balls")
+  wait(4s)
+  expect shows_volley_at(tab, 240) and colors_at(tab, points) != at_rest
+  presses: List<Text> =
+    each(["Scorecard"], ["How to play"], ["?"], ["Scorecard", "New course", "Keep playing"])
+
+  for pressed in presses {
+    if pressed == "?" { tab.press(pressed) } else { tab.click(pressed) }
+    for pause in [200ms, 20s] {
+      wait(pause)
+      expect colors_at(tab, points) == at_rest
+      expect is_blue(tab, marker_a.center() + Vector { y: marker_a.radius() })
+    }
+  }
+
+  tab.click("Close")
+  wait(100ms)
+  expect shows_volley_at(tab, 240)
+  wait(1s)
+  expect shows_volley_at(tab, 300)
+  wait(whole_volley)
+  expect tab.is_enabled("Hit the balls") and tab.is_visible("2 volleys left")
+}
+
+test "a paused replay stays in view behind the scorecard" {
+  set_time_limit(120s)
+  tab = resume(marked(1, [marker_a]))
+  tab.click("Lock in my guess")
+  wait(4s)
+  tab.click("Pause the replay")
+  tab.click("Scorecard")
+  wait(1s)
+  expect shows_volley_at(tab, 240)
+  expect color_on_range(tab, first_hole.asteroids[0].center()).a == 255
+  expect is_gold(tab, fly(first_hole.shots[0], first_hole.asteroids).at(170))
+}
+
 test "every marker is drawn in the dark, and the lights show every rock at its own size" {
   set_time_limit(120s)
   hole = each(1, 3, 7)
