@@ -127,12 +127,9 @@ fn has_ring(tab: BrowserTab, center: Vector) -> Bool {
     .any(color => color.a > 200 and color.b > color.r + 50)
 }
 
-// Whether the balls and rings are where they should be at this tick, or up to two frames before.
 fn shows_volley_at(tab: BrowserTab, tick: Int) -> Bool {
-  [tick - 12, tick - 6, tick].map(in_the_air).any(flying => {
-    not flying.is_empty()
-      and flying.all(((ball, ring)) => is_gold(tab, ball) and has_ring(tab, ring))
-  })
+  flying = in_the_air(tick)
+  not flying.is_empty() and flying.all(((ball, ring)) => is_gold(tab, ball) and has_ring(tab, ring))
 }
 
 test "behind the scorecard or the help a volley can't be seen, and then it goes on" {
@@ -142,7 +139,7 @@ test "behind the scorecard or the help a volley can't be seen, and then it goes 
   wait(200ms)
 
   // These are on the balls, the rings and the lines between them, four seconds into the volley.
-  points = [228, 234, 240].flat_map(in_the_air).flat_map(((ball, ring)) => {
+  points = in_the_air(240).flat_map(((ball, ring)) => {
     List.filled_by(5, step => ball.toward(ring, F64(step) / 4.0))
   })
 
@@ -164,11 +161,32 @@ test "behind the scorecard or the help a volley can't be seen, and then it goes 
 
   tab.click("Close")
   wait(100ms)
-  expect shows_volley_at(tab, 240)
-  wait(1s)
+  expect shows_volley_at(tab, 246)
+  wait(900ms)
   expect shows_volley_at(tab, 300)
   wait(whole_volley)
   expect tab.is_enabled("Hit the balls") and tab.is_visible("2 volleys left")
+}
+
+test "whenever a volley is paused, the dark range looks the same whatever is hidden on it" {
+  set_time_limit(240s)
+  (markers, button) = each((far_off[..0], "Scorecard"), (far_off[..3], "How to play"))
+
+  // The machine's flash lights the ground in front of each tee.
+  flashes = seventh_hole.shots.map(shot => shot.start() + Vector { x: 12.0 })
+  points = telltale_points(markers) + flashes
+  (colors, _) = innocent_look(markers, points)
+  tab = resume(marked(7, markers))
+  tab.click("Hit the balls")
+
+  // The first pause comes just after a ball is hit, and the rest go on to the volley's end.
+  for _ in 0..10 {
+    wait(900ms)
+    tab.click(button)
+    wait(600ms)
+    expect colors_at(tab, points) == colors
+    tab.click("Close")
+  }
 }
 
 test "a paused replay stays in view behind the scorecard" {
