@@ -83,6 +83,12 @@ only with the receipt that counting a volley gives, and it's proved that the rep
 nothing until the guess is locked in. That the receipt is given only when a volley is taken off the
 saved game, and that a replay stops when the hole changes, are only tested.
 
+**A volley may be paused, but not studied.** The help and the scorecard pause it, and in the dark
+its balls, glows, rings and lines are hidden until it goes on. It's proved that, until the guess is
+locked in, the code that paints balls and rings runs only while a volley is under way with neither
+dialog open, and that nothing hides them in the replay or the demo. That the machine's flash is
+hidden too, and that the volley goes on from where it stopped, are only tested.
+
 **A card isn't lost unless the player gives it up.** The compiler sees that a course is started only
 with consent. It's proved that consent comes only from a yes, unless the game is untouched, or is
 finished and its scorecard is open. It's proved too that a new course replaces only an untouched

@@ -3,6 +3,7 @@ import icons { Icon }
 import widgets/dialog
 import widgets/toasts
 import widgets/tooltips
+import ./paint/balls
 import ./paint/rocks
 import ./paint/scene
 import ./paint/trails
@@ -22,6 +23,8 @@ import ./views/scorecard { ScoreStrip, Scorecard }
 import ./views/stage { Stage }
 
 // Whatever the page paints goes by way of these two, whose claims say what may be seen and when.
+claim never uses balls.paint_balls except [scene.paint]
+claim never uses balls.paint_ghosts except [scene.paint]
 claim never uses trails.paint_trails except [scene.paint]
 claim never uses rocks.paint_rock except [scene.paint]
 claim never uses scene.paint except [stage.animate]

@@ -42,7 +42,7 @@ pub fn scene_at(time: F64) -> Scene {
     }
   }
 
-  Scene { shots, replays, time: volley_time, lighting }
+  Scene { shots, replays, time: volley_time, lighting, shows_balls: true }
 }
 
 // The marker glides into place, and then grows.

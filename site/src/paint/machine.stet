@@ -9,7 +9,7 @@ import ./brush { Brush, Ink }
 
 const rail_x = -38.0
 
-pub fn paint_machine(brush: Brush, shots: [Shot], time: F64) {
+pub fn paint_machine(brush: Brush, shots: [Shot], time: F64, shows_flash: Bool) {
   rail = [Vector { x: rail_x, y: 8.0 }, Vector { x: rail_x, y: F64(range.width) - 8.0 }]
   brush.line(rail, "#232a4d", width: brush.pixels(9.0))
   brush.line(rail, "#59649c", width: brush.pixels(5.0), dash: 2.0)
@@ -20,7 +20,7 @@ pub fn paint_machine(brush: Brush, shots: [Shot], time: F64) {
     age = time - volley.launch_time(index)
     if 0.0 <= age < 16.0 {
       kick = 1.0 - age / 16.0
-      brush.glow(shot.start(), brush.pixels(60.0), :real, kick * 0.8)
+      if shows_flash { brush.glow(shot.start(), brush.pixels(60.0), :real, kick * 0.8) }
     }
   }
 

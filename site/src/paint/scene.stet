@@ -17,8 +17,9 @@ pub type Lighting =
   | dark(guess: List<Mass>, selected: Int?)
   | lit(pairs: List<Pair>, light: F64, singled_out: Int?)
 
-// `time` is how far the volley has got, in ticks.
-pub data Scene { shots: List<Shot>, replays: List<Replay>, time: F64, lighting: Lighting }
+// `time` is how far the volley has got, in ticks. `shows_balls` covers all that goes with them too:
+// their glow, their rings and the machine's flash.
+pub data Scene { shots: List<Shot>, replays: List<Replay>, time: F64, lighting: Lighting, shows_balls: Bool }
 
 pub fn paint(brush: Brush, scene: Scene) {
   // In the dark, no trail is painted and no rock.
@@ -33,25 +34,29 @@ pub fn paint(brush: Brush, scene: Scene) {
     every pair in pairs { rocks.paint_rock(rock: pair.asteroid, light: light) called }
   }
 
+  claim if scene.shows_balls { balls.paint_balls(replays: scene.replays, time: scene.time) called } else { balls.paint_balls never called and balls.paint_ghosts never called }
+
   // The rings fly with the balls, unless it's dark and there's no marker to pull them.
-  claim balls.paint_ghosts(replays: scene.replays, time: scene.time) called
-    or (scene.lighting is :dark(guess, _) and guess.is_empty())
+  claim if scene.shows_balls {
+    balls.paint_ghosts(replays: scene.replays, time: scene.time) called
+      or (scene.lighting is :dark(guess, _) and guess.is_empty())
+  }
 
   backdrop.paint_stars(brush)
   backdrop.paint_fairway(brush)
-  machine.paint_machine(brush, scene.shots, scene.time)
+  machine.paint_machine(brush, scene.shots, scene.time, shows_flash: scene.shows_balls)
   match scene.lighting {
     :dark(guess, selected) => paint_dark(brush, scene, guess, selected)
     :lit(pairs, light, singled_out) => paint_lit(brush, scene, pairs, light, singled_out)
   }
 
-  balls.paint_balls(brush, scene.replays, scene.time)
+  if scene.shows_balls { balls.paint_balls(brush, scene.replays, scene.time) }
 }
 
 fn paint_dark(brush: Brush, scene: Scene, guess: [Mass], selected: Int?) {
   backdrop.paint_grid(brush, guess)
   markers.paint_markers(brush, guess, selected)
-  if not guess.is_empty() { balls.paint_ghosts(brush, scene.replays, scene.time) }
+  if scene.shows_balls and not guess.is_empty() { balls.paint_ghosts(brush, scene.replays, scene.time) }
 }
 
 fn paint_lit(brush: Brush, scene: Scene, pairs: [Pair], light: F64, singled_out: Int?) {
@@ -63,7 +68,7 @@ fn paint_lit(brush: Brush, scene: Scene, pairs: [Pair], light: F64, singled_out:
     markers.paint_marker(brush, index, pair.marker)
   }
 
-  balls.paint_ghosts(brush, scene.replays, scene.time)
+  if scene.shows_balls { balls.paint_ghosts(brush, scene.replays, scene.time) }
 }
 
 // As the lights come up, the dent in the grid slides from the marker to the asteroid.

@@ -19,6 +19,9 @@ pub var is_running = false
 pub live time = min(@clock else @duration, @duration)
 pub live percent = @time / @duration * 100.0
 
+// The balls wait while a dialog covers them.
+pub live is_flying = @is_running and sheets.shown is none
+
 pub fn hit(_counted: CountedVolley) { play() }
 
 // The replay's controls do nothing in the dark, where they would give a free look at the balls.
@@ -64,9 +67,8 @@ task stop_between_holes {
   finish()
 }
 
-// The balls wait while a dialog covers them.
 task run_clock {
-  run while @is_running and sheets.shown is none
+  run while @is_flying
 
   var last_frame = await Window.next_frame()
   loop {

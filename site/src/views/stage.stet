@@ -13,6 +13,7 @@ import ../state/answer
 import ../state/guess
 import ../state/playback
 import ../state/session
+import ../state/sheets
 import ../state/welcome
 
 // How many pixels a press may miss a knob by.
@@ -117,6 +118,10 @@ fn current_scene() -> Scene {
 
   claim if session.has_begun and result.lighting is :dark(shown, _) { shown == guess.markers }
 
+  // A volley in the dark can't be studied while it stands still. Nothing else hides the balls.
+  claim result.shows_balls
+    == (not session.is_guessing or (playback.is_running and sheets.shown is none))
+
   if not session.has_begun { return demo.scene_at(welcome.time) }
   lighting: Lighting = if session.current.is_locked() {
     :lit(answer.pairs, answer.light, answer.singled_out)
@@ -124,5 +129,11 @@ fn current_scene() -> Scene {
     :dark(guess.markers, guess.selected)
   }
 
-  Scene { shots: session.round.shots, replays: playback.replays, time: playback.time, lighting }
+  Scene {
+    shots: session.round.shots,
+    replays: playback.replays,
+    time: playback.time,
+    lighting,
+    shows_balls: session.current.is_locked() or playback.is_flying,
+  }
 }
