@@ -189,6 +189,20 @@ test "whenever a volley is paused, the dark range looks the same whatever is hid
   }
 }
 
+test "no kind of pause costs any of a volley" {
+  set_time_limit(120s)
+  tab = resume(marked(1, [marker_a]))
+  tab.click("Hit the balls")
+  wait(1s)
+  for index, pause in ["Scorecard", "How to play", "hidden tab"] {
+    if pause == "hidden tab" { tab.hide() } else { tab.click(pause) }
+    wait(5s)
+    if pause == "hidden tab" { tab.show() } else { tab.click("Close") }
+    wait(1s)
+    expect (pause, shows_volley_at(tab, (index + 2) * 60)) == (pause, true)
+  }
+}
+
 test "a paused replay stays in view behind the scorecard" {
   set_time_limit(120s)
   tab = resume(marked(1, [marker_a]))
