@@ -1,4 +1,5 @@
 // The clock that the balls fly by.
+import tab
 import ../rules/flight { ticks_per_second }
 import ../rules/replay { replay_all }
 import ../rules/volley
@@ -7,7 +8,7 @@ import ./session { CountedVolley }
 import ./sheets
 import ./sounds
 
-// A hidden tab gets no frames, so a longer gap than this counts as a pause.
+// If the browser stalls for longer than this, the balls wait for it.
 const longest_frame_ms = 200.0
 
 pub live replays = replay_all(session.round.shots, session.round.asteroids, guess.markers)
@@ -68,7 +69,7 @@ task stop_between_holes {
 }
 
 task run_clock {
-  run while @is_flying
+  run while @is_flying and tab.visible
 
   var last_frame = await Window.next_frame()
   loop {
