@@ -7,6 +7,7 @@ import ./paint/balls
 import ./paint/rocks
 import ./paint/scene
 import ./paint/trails
+import ./state/copier { BrowserCopier, Copier }
 import ./state/courses
 import ./state/moves
 import ./state/playback
@@ -38,7 +39,7 @@ claim never uses session.start except [courses.leave_for]
 // Only these set the balls off: a volley that has been counted, and the replay.
 claim never uses playback.play except [playback.hit, playback.replay]
 
-with Speaker = WebAudio {}
+with Speaker = WebAudio {}, Copier = BrowserCopier {}
 
 view Page() {
   <div class="game dark" on.keydown={keys.press(event)}>

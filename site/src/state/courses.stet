@@ -5,6 +5,7 @@ import widgets/toasts
 import ../rules/course { CourseNumber, course_count }
 import ../words
 import ./consent
+import ./copier { Copier }
 import ./playback
 import ./session
 import ./sheets
@@ -50,7 +51,7 @@ pub action share() {
   skip if running
 
   link = "{window.location.origin}{window.location.pathname}?course={session.course_number}"
-  if await Clipboard.write("{words.boast(session.current)}\n{link}") {
+  if await Copier.write("{words.boast(session.current)}\n{link}") is :copied {
     toasts.show("Copied. The link opens these same nine holes.", kind: :success)
   } else {
     toasts.show("This browser wouldn't copy it. The link is {link}", kind: :error, duration: 0s)
