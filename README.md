@@ -101,6 +101,10 @@ begun, or the rest of a score's short tune, plays out. The button, and which not
 are only tested. Nobody has listened to them. If a browser suspends the page's audio, as a phone's
 may, the page doesn't wake it, and the notes that have piled up play together if it resumes.
 
+**No message covers a control in the panel.** Messages lie over the range, whole, and can be
+dismissed. A new one replaces the last of its kind, so they don't pile up, and otherwise the one
+about a refused copy stays until it's dismissed. This is only tested, on seven sizes of screen.
+
 **The rest of the page is only tested.** Page tests read back the scores and lists. They also try
 interrupted drags, double clicks, two tabs, reloads, full storage and a small phone, and that the
 keys can make any guess that the mouse can. The words that are painted on the canvas are tested to

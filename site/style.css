@@ -12,6 +12,8 @@
   --raised: #171c3b;
   --edge: #2a3160;
   --dim: #a3acd6;
+  --header-height: 3.25rem;
+  --panel-width: 21rem;
   --radius: 10px;
   --background: var(--night);
   --card: var(--panel);
@@ -32,7 +34,7 @@ body { background: var(--night) }
   display: flex;
   align-items: center;
   gap: 0.5rem 1.5rem;
-  min-height: 3.25rem;
+  min-height: var(--header-height);
   padding: 0 1.25rem;
   border-bottom: 1px solid var(--edge);
   background: var(--panel);
@@ -43,7 +45,7 @@ h1 em { color: var(--real); font-style: normal; font-weight: 700 }
 
 .tools { display: flex }
 
-main { display: grid; grid-template: minmax(0, 1fr) / minmax(0, 1fr) 21rem }
+main { display: grid; grid-template: minmax(0, 1fr) / minmax(0, 1fr) var(--panel-width) }
 
 .stage {
   position: relative;
@@ -243,18 +245,25 @@ dialog.notice:has(.grades) { width: min(40rem, 100vw - 1rem) }
 .grades li { margin: 0; color: var(--dim) }
 .notice dl.shortcuts { display: block; columns: 15rem; column-gap: 2rem }
 
+/* Messages lie over the stage, and never the panel. Ours are at its top, and Stet's at its foot. */
+
+.toasts, #notices { max-width: calc(100vw - var(--panel-width) - 1rem); overflow-wrap: anywhere }
+.toasts { --toasts-inset: calc(var(--header-height) + 0.5rem) auto auto 0.5rem; width: 28rem }
+.toast kbd { display: none }
+#notices { inset: auto auto 0.5rem 0.5rem; margin: 0 }
+
 /* A phone on its side has little height, so the range gets what it can. */
 @media (max-height: 32rem) {
-  .game > header { min-height: 2.5rem }
-  main { grid-template-columns: minmax(0, 1fr) 19rem }
+  :root { --header-height: 2.5rem; --panel-width: 19rem }
   .panel { gap: 0.6rem; padding: 0.75rem }
 }
 
 /* On a tall screen the panel goes below the range, and scrolls under it. */
 @media (max-aspect-ratio: 1), (max-width: 36rem) {
+  :root { --stage: min(140vw, 64svh); --panel-width: 0rem }
   .game { height: auto; min-height: 100dvh }
   .game > header { flex-wrap: wrap; row-gap: 0.1rem; padding: 0.4rem 0.75rem; column-gap: 0.25rem }
-  main { --stage: min(140vw, 64svh); display: flex; flex-direction: column }
+  main { display: flex; flex-direction: column }
   .stage { position: sticky; top: 0; z-index: 1; height: var(--stage); border-bottom: 1px solid var(--edge) }
   .panel { flex: 1; gap: 0.75rem; padding: 0.75rem; overflow: visible; border: 0 }
   .panel * { scroll-margin-top: calc(var(--stage) + 4rem) }
@@ -263,4 +272,9 @@ dialog.notice:has(.grades) { width: min(40rem, 100vw - 1rem) }
   .strip { order: 1; flex-basis: 100%; justify-content: space-between; gap: 0 }
   .strip .hole { width: 1.55rem; height: 1.55rem; font-size: 0.75rem }
   .volleys { grid-template-columns: 1fr auto; gap: 0.75rem }
+
+  /* Messages go below the header's two rows if there's room, and stop short of a dialog's Close. */
+  .toasts { --toasts-inset: clamp(0.5rem, var(--stage) - 16rem, 5.25rem) auto auto 0.5rem }
+  :root:has(dialog.notice) .toasts { max-width: min(100vw - 5.5rem, 50vw + 8.5rem) }
+  #notices { bottom: calc(100% - var(--stage) + 0.5rem) }
 }

@@ -1,11 +1,11 @@
 // Starting a course, and passing one on to a friend.
 import browser
 import router
-import widgets/toasts
 import ../rules/course { CourseNumber, course_count }
 import ../words
 import ./consent
 import ./copier { Copier }
+import ./messages
 import ./playback
 import ./session
 import ./sheets
@@ -43,7 +43,7 @@ fn leave_for(number: CourseNumber, question: Str) {
     playback.finish()
     sheets.close()
   } else {
-    toasts.show("Another tab has played on, so its card has been kept.")
+    messages.show("Another tab has played on, so its card has been kept.")
   }
 }
 
@@ -52,8 +52,8 @@ pub action share() {
 
   link = "{window.location.origin}{window.location.pathname}?course={session.course_number}"
   if await Copier.write("{words.boast(session.current)}\n{link}") is :copied {
-    toasts.show("Copied. The link opens these same nine holes.", kind: :success)
+    messages.show("Copied. The link opens these same nine holes.", kind: :success)
   } else {
-    toasts.show("This browser wouldn't copy it. The link is {link}", kind: :error, duration: 0s)
+    messages.show("This browser wouldn't copy it. The link is {link}", kind: :error, duration: 0s)
   }
 }
