@@ -275,6 +275,6 @@ dialog.notice:has(.grades) { width: min(40rem, 100vw - 1rem) }
 
   /* Messages go below the header's two rows if there's room, and stop short of a dialog's Close. */
   .toasts { --toasts-inset: clamp(0.5rem, var(--stage) - 16rem, 5.25rem) auto auto 0.5rem }
-  :root:has(dialog.notice) .toasts { max-width: min(100vw - 5.5rem, 50vw + 8.5rem) }
+  .notice ~ .toasts, .notice .toasts { max-width: min(100vw - 5.5rem, 50vw + 8.5rem) }
   #notices { bottom: calc(100% - var(--stage) + 0.5rem) }
 }
