@@ -20,7 +20,9 @@ pub fn paint_machine(brush: Brush, shots: [Shot], time: F64, shows_flash: Bool) 
     age = time - volley.launch_time(index)
     if 0.0 <= age < 16.0 {
       kick = 1.0 - age / 16.0
-      if shows_flash { brush.glow(shot.start(), brush.pixels(60.0), :real, kick * 0.8) }
+      if shows_flash {
+        brush.glow(shot.start(), brush.pixels(60.0), :real, kick * 0.8)
+      }
     }
   }
 

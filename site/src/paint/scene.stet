@@ -19,7 +19,13 @@ pub type Lighting =
 
 // `time` is how far the volley has got, in ticks. `shows_balls` covers all that goes with them too:
 // their glow, their rings and the machine's flash.
-pub data Scene { shots: List<Shot>, replays: List<Replay>, time: F64, lighting: Lighting, shows_balls: Bool }
+pub data Scene {
+  shots: List<Shot>,
+  replays: List<Replay>,
+  time: F64,
+  lighting: Lighting,
+  shows_balls: Bool,
+}
 
 pub fn paint(brush: Brush, scene: Scene) {
   // In the dark, no trail is painted and no rock.
@@ -34,7 +40,11 @@ pub fn paint(brush: Brush, scene: Scene) {
     every pair in pairs { rocks.paint_rock(rock: pair.asteroid, light: light) called }
   }
 
-  claim if scene.shows_balls { balls.paint_balls(replays: scene.replays, time: scene.time) called } else { balls.paint_balls never called and balls.paint_ghosts never called }
+  claim if scene.shows_balls {
+    balls.paint_balls(replays: scene.replays, time: scene.time) called
+  } else {
+    balls.paint_balls never called and balls.paint_ghosts never called
+  }
 
   // The rings fly with the balls, unless it's dark and there's no marker to pull them.
   claim if scene.shows_balls {
@@ -56,7 +66,9 @@ pub fn paint(brush: Brush, scene: Scene) {
 fn paint_dark(brush: Brush, scene: Scene, guess: [Mass], selected: Int?) {
   backdrop.paint_grid(brush, guess)
   markers.paint_markers(brush, guess, selected)
-  if scene.shows_balls and not guess.is_empty() { balls.paint_ghosts(brush, scene.replays, scene.time) }
+  if scene.shows_balls and not guess.is_empty() {
+    balls.paint_ghosts(brush, scene.replays, scene.time)
+  }
 }
 
 fn paint_lit(brush: Brush, scene: Scene, pairs: [Pair], light: F64, singled_out: Int?) {
