@@ -7,6 +7,7 @@ import ./guess
 import ./session { CountedVolley }
 import ./sheets
 import ./sounds
+import ./speaker { Speaker }
 
 // If the browser stalls for longer than this, the balls wait for it.
 const longest_frame_ms = 200.0
@@ -33,6 +34,9 @@ pub fn replay() {
 }
 
 fn play() {
+  // Whatever sets the balls off asks the audio to wake, unless the sound is off.
+  claim Speaker.wake called or sounds.is_on returned false
+
   @clock = 0.0
   @is_running = true
 }
@@ -45,6 +49,10 @@ pub fn finish() {
 pub fn toggle() {
   claim if not old session.current.is_locked() {
     identical(@clock, old @clock) and @is_running == old @is_running
+  }
+
+  claim if @is_running and not old @is_running {
+    Speaker.wake called or sounds.is_on returned false
   }
 
   if not session.current.is_locked() { return }

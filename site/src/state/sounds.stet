@@ -37,10 +37,13 @@ pub fn announce(grade: Grade) {
 fn sound(note: Note) {
   claim before Speaker.play(_) { last is_on() returned true }
 
+  // Sleeping audio would save a note up.
+  claim before Speaker.play(_) { last Speaker.is_awake() returned true }
+
   if is_on() { Speaker.play(note) }
 }
 
-fn is_on() -> Bool {
+pub fn is_on() -> Bool {
   claim result == not @is_muted
 
   not @is_muted

@@ -6,6 +6,8 @@ with test_tabs, Speaker = Listener {}
 type Listener {}
 
 Listener is Speaker {
+  fn is_awake(self) -> Bool { true }
+  fn wake(self) {}
   fn play(self, _note: Note) {}
 }
 

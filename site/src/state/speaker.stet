@@ -5,21 +5,43 @@ import browser
 pub data Note { pitch: F64, falls_to: F64, seconds: F64, volume: F64, delay: F64 = 0.0 }
 
 pub port Speaker {
+  is_awake() -> Bool
+
+  // This only asks. The browser may take a while, or refuse.
+  wake()
   play(note: Note)
 }
 
 pub data WebAudio {}
 
 pub WebAudio is Speaker {
+  fn is_awake(self) -> Bool { opened_audio()?.state == :running }
+  fn wake(self) { resume_audio() }
   fn play(self, note: Note) { synthesize(note) }
 }
 
-// A browser allows sound only after a click or a key press, so this is made for the first note.
+// A browser allows sound only after a click or a key press, so this is made when it's first needed.
 var audio: AudioContext? = none
 
-fn synthesize(note: Note) {
+fn opened_audio() -> AudioContext? {
   if @audio is none and window.supports("AudioContext") { @audio = AudioContext() }
-  context = @audio else return
+  @audio
+}
+
+action resume_audio() {
+  // A browser may never answer, which mustn't stop the next request.
+  restart if running
+
+  context = opened_audio() else return
+
+  // After a refusal, the game goes on in silence.
+  if context.state != :running {
+    await context.resume() catch _ { return }
+  }
+}
+
+fn synthesize(note: Note) {
+  context = opened_audio() else return
   start = context.current_time + note.delay
   end = start + note.seconds
   tone = OscillatorNode(context, type: :triangle)
