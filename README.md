@@ -19,7 +19,7 @@ It's written in Stet, whose pages are experimental. It has only been tried in Ch
     stet run --watch        # serves it at http://127.0.0.1:8080, with Node 22.15 or later
     stet prove              # proves the claims
     stet test               # runs the tests, most of the page's in Chromium
-    stet test --scripts     # also lays out courses as JavaScript
+    stet test --scripts     # also lays out courses as JavaScript, and tries the real audio
     slow/every_course.sh    # checks every hole of every course
     stet release            # writes the site to site/dist
 
@@ -96,10 +96,18 @@ game or the very one that was given up, so a card is kept if another tab has pla
 question. That this rule is given the newest save, and that a yes does start the course, are only
 tested.
 
-**The sound can be turned off.** It's proved that no note is started while it's off. One that has
-begun, or the rest of a score's short tune, plays out. The button, and which notes are played when,
-are only tested. Nobody has listened to them. If a browser suspends the page's audio, as a phone's
-may, the page doesn't wake it, and the notes that have piled up play together if it resumes.
+**The sound can be turned off.** It's proved that no note is started while it's off, and that the
+audio isn't woken. A note that has begun, or the rest of a score's short tune, plays out. The button,
+and which notes are played when, are only tested. Nobody has listened to them.
+
+**Suspended audio is woken, and no note is saved up for it.** With the sound on, each hit, lock-in
+or replay asks the browser to wake it. Until it does, notes are dropped, and so is the rest of any
+that it had begun. It's proved that starting a volley or a replay asks, as does playing on from a
+paused replay, and that a note is handed over only when the audio has just said that it's awake.
+That the browser is really asked, and that begun notes are cut off, are only tested, by
+test/sleeping_audio.mjs. **This has been tried only in headless Chromium 156 on Linux,** where that
+script suspends the real audio, acts out the refusals and measures the signal. It hasn't been tried
+in Safari or Firefox, or on a phone.
 
 **No message covers a control in the panel.** Messages lie over the range, whole, and can be
 dismissed. A new one replaces the last of its kind, so they don't pile up, and otherwise the one

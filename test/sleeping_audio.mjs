@@ -125,6 +125,14 @@ async function fly(label, afterward = label) {
   return inPage(`({ wakes: audio.wakes, notes: audio.notes, state: audio.context.state })`)
 }
 
+// Every ball but perhaps the first is hit with its notes, and they make a signal.
+async function expectHeard(label) {
+  await press(label)
+  await inPage("void (audio.heard = audio.listen(() => audio.notes >= 10))")
+  await until("audio.notes >= 10")
+  assert(await inPage("audio.heard") > 0.01, "the woken audio was silent")
+}
+
 const suspend = refusal => inPage(`audio.refusal = "${refusal}"; audio.context.suspend()`)
 
 try {
@@ -148,16 +156,16 @@ try {
   await press("Turn the sound off")
   assert.deepEqual(await fly("Hit the balls"), { wakes: 0, notes: 0, state: "suspended" })
   await press("Turn the sound on")
-  await inPage("void (audio.heard = audio.listen(() => audio.notes >= 10))")
-  const woken = await fly("Hit the balls")
-  assert(woken.state === "running" && woken.notes >= 10, "a volley didn't wake the audio")
-  assert(await inPage("audio.heard") > 0.01, "the woken audio was silent")
+  await expectHeard("Hit the balls")
 
   // A tune's notes are all handed over at once, so here it's suspended with some still to come.
   for (const letter of "ABC") await press(`Add marker ${letter}`)
   await inPage("audio.suspendsOnNote = true")
   assert((await fly("Lock in my guess", "Play the replay")).notes > 0)
   assert.equal(await inPage("audio.resumeAndListen()"), 0, "the rest of a tune was saved up")
+  await inPage("audio.suspendsOnNote = false")
+  await suspend("none")
+  await expectHeard("Play the replay")
 } finally {
   chromium.kill()
   server.close()

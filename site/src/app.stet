@@ -30,8 +30,10 @@ claim never uses trails.paint_trails except [scene.paint]
 claim never uses rocks.paint_rock except [scene.paint]
 claim never uses scene.paint except [stage.animate]
 
-// Every note goes by way of the function that asks whether the sound is on.
-claim never uses Speaker except [sounds.sound]
+// The audio is reached only by way of these, which ask whether the sound is on.
+claim never uses Speaker.play except [sounds.sound]
+claim never uses Speaker.wake except [sounds.wake]
+claim never uses Speaker.is_awake except [sounds.can_play]
 
 // Only this replaces a card, and it has to ask for consent.
 claim never uses session.start except [courses.leave_for]

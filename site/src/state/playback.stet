@@ -37,6 +37,7 @@ fn play() {
   // Whatever sets the balls off asks the audio to wake, unless the sound is off.
   claim Speaker.wake called or sounds.is_on returned false
 
+  sounds.wake()
   @clock = 0.0
   @is_running = true
 }
@@ -56,7 +57,9 @@ pub fn toggle() {
   }
 
   if not session.current.is_locked() { return }
-  if @clock is none { replay() } else { @is_running = not @is_running }
+  if @clock is none { return replay() }
+  @is_running = not @is_running
+  if @is_running { sounds.wake() }
 }
 
 pub fn seek(to_percent: F64) {

@@ -8,6 +8,13 @@ pub live is_muted = @setting.value
 
 pub fn toggle_mute() { @setting.set(not @is_muted) }
 
+// A browser is likeliest to agree if this is called as the player presses something.
+pub fn wake() {
+  claim before Speaker.wake() { last is_on() returned true }
+
+  if is_on() { Speaker.wake() }
+}
+
 pub fn thwack() {
   sound(Note { pitch: 1500.0, falls_to: 300.0, seconds: 0.06, volume: 0.16 })
   sound(Note { pitch: 190.0, falls_to: 60.0, seconds: 0.16, volume: 0.25 })
@@ -27,10 +34,25 @@ table tune(grade: Grade) -> List<Int> {
   :double_bogey => [3, 0, -6]
 }
 
-pub fn announce(grade: Grade) {
-  for index, semitones in tune(grade) {
+const beat = 90ms
+
+pub action announce(grade: Grade) {
+  restart if running
+
+  // The audio may still be waking. The tune keeps time meanwhile, and loses the notes that go by.
+  (notes, start) = (tune(grade), Clock.monotonic())
+  var missed = 0s
+  while is_on() and not can_play() and missed < beat * notes.size {
+    await sleep(20ms)
+    missed = Clock.monotonic() - start
+  }
+
+  for index, semitones in notes {
     pitch = 261.63 * (F64(semitones) / 12.0).exp2()
-    sound(Note { pitch, falls_to: pitch, seconds: 0.7, volume: 0.12, delay: F64(index) * 0.09 })
+    delay = F64((beat * index - missed).ms()) / 1000.0
+    if delay >= 0.0 {
+      sound(Note { pitch, falls_to: pitch, seconds: 0.7, volume: 0.12, delay })
+    }
   }
 }
 
@@ -40,7 +62,14 @@ fn sound(note: Note) {
   // Sleeping audio would save a note up.
   claim before Speaker.play(_) { last Speaker.is_awake() returned true }
 
-  if is_on() { Speaker.play(note) }
+  if can_play() { Speaker.play(note) }
+}
+
+fn can_play() -> Bool {
+  // Even asking opens the audio, the first time.
+  claim before Speaker.is_awake() { last is_on() returned true }
+
+  is_on() and Speaker.is_awake()
 }
 
 pub fn is_on() -> Bool {

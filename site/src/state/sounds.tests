@@ -3,10 +3,19 @@ import ../helpers { guessed, resume, whole_volley }
 
 with test_tabs, Speaker = Listener {}
 
-type Listener {}
+// Audio that's asleep wakes when it's asked to.
+type Listener { is_asleep: Bool = false }
 
 Listener is Speaker {
-  fn is_awake(self) -> Bool { true }
+  fn is_awake(self) -> Bool { not @is_asleep }
+  fn wake(edit self) { @is_asleep = false }
+  fn play(self, _note: Note) {}
+}
+
+type Unwakeable {}
+
+Unwakeable is Speaker {
+  fn is_awake(self) -> Bool { false }
   fn wake(self) {}
   fn play(self, _note: Note) {}
 }
@@ -53,4 +62,46 @@ test "turning the sound off in another tab silences a volley that's under way" {
   second.click("Turn the sound off")
   wait(3s)
   expect pitches() == hit
+}
+
+test "a volley wakes the audio, and is heard" with Speaker = Listener { is_asleep: true } {
+  tab = resume(guessed([], [(0, 0, 0)]))
+  tab.click("Hit the balls")
+  wait(2s)
+  expect pitches() == hit + hit
+}
+
+test "each hit, lock-in and replay asks to wake, if the sound is on" with Speaker = Unwakeable {} {
+  set_time_limit(120s)
+  has_sound = each(true, false)
+  tab = resume(guessed([], [(-80, -60, 0)]))
+  tab.set_frame_rate(5)
+  if not has_sound { tab.click("Turn the sound off") }
+
+  // R pauses the replay, then lets it go on, and then starts it afresh.
+  for (key, time, wakes) in [
+    ("h", 2s, 1),
+    ("l", 2s, 2),
+    ("r", 1s, 2),
+    ("r", whole_volley, 3),
+    ("r", 2s, 4),
+  ] {
+    tab.press(key)
+    expect Speaker.wake.calls.size == if has_sound { wakes } else { 0 }
+    wait(time)
+  }
+
+  expect pitches() == []
+}
+
+test "a tune that starts while the audio is waking loses its first note, and keeps time" {
+  tab = resume(guessed([], [(0, 0, 0)]))
+  Speaker.is_awake.answer_next(false)
+  tab.click("Lock in my guess")
+  wait(500ms)
+  expect pitches() == [330.0, 392.0, 523.0, 659.0, 784.0, 1047.0]
+
+  // The notes are 90 ms apart, and the audio was found awake after 20.
+  expect Speaker.play.calls.map(call => call.args.note.delay)
+    == [0.07, 0.16, 0.25, 0.34, 0.43, 0.52]
 }

@@ -40,6 +40,19 @@ action resume_audio() {
   }
 }
 
+// Every note goes out through this, so that they can all be cut off at once.
+var outlet: GainNode? = none
+
+// Audio that's suspended would keep the notes that it hasn't finished, and play them on waking.
+task drop_unfinished_notes {
+  run while @audio is not none
+
+  context = @audio else return
+  context.on_statechange(_ => {
+    if context.state != :running and @outlet.take() is some(stale) { stale.disconnect() }
+  })
+}
+
 fn synthesize(note: Note) {
   context = opened_audio() else return
   start = context.current_time + note.delay
@@ -51,7 +64,10 @@ fn synthesize(note: Note) {
   loudness.gain.set_value_at_time(note.volume, start)
   loudness.gain.exponential_ramp_to_value_at_time(0.001, end)
   tone.connect(loudness)
-  loudness.connect(context.destination)
+  output = @outlet else GainNode(context)
+  loudness.connect(output)
+  output.connect(context.destination)
+  @outlet = output
   tone.start(start)
   tone.stop(end)
 }
