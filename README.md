@@ -73,6 +73,12 @@ tests sample the dark range along the flights and at the rocks, and expect it to
 another course's, except in the glow of a ball. They then find each rock, trail, ring and parting of
 a hole with three asteroids.
 
+**Every word on the range is true of the thing that it labels.** Each yardage sign gives its own
+distance, each weight is that of the marker or asteroid beside it, and each marker's letter and
+shot's number match the panel's. This is only tested. The tests read every word of a frame and its
+position as they're handed to the canvas, in the dark and the light, with the range either way up.
+Other tests see that words stay inside the canvas's edges, and that a sign's ink gets there.
+
 **A guess is final.** It's proved that no move in a game changes a locked guess or a score that's on
 the card or gives back a volley, that a guess can be locked in just when it has a marker for each
 asteroid, that a hole's count of volleys never passes its allowance, and that each move that's
@@ -115,8 +121,7 @@ about a refused copy stays until it's dismissed. This is only tested, on seven s
 
 **The rest of the page is only tested.** Page tests read back the scores and lists. They also try
 interrupted drags, double clicks, two tabs, reloads, full storage and a small phone, and that the
-keys can make any guess that the mouse can. The words that are painted on the canvas are tested to
-stay inside its edges, but what they say was only checked by eye.
+keys can make any guess that the mouse can.
 
 ## Rules where the brief is silent
 

@@ -4,6 +4,7 @@ import widgets/dialog
 import widgets/toasts
 import widgets/tooltips
 import ./paint/balls
+import ./paint/lettering { CanvasLettering, Lettering }
 import ./paint/rocks
 import ./paint/scene
 import ./paint/trails
@@ -41,7 +42,7 @@ claim never uses session.start except [courses.leave_for]
 // Only these set the balls off: a volley that has been counted, and the replay.
 claim never uses playback.play except [playback.hit, playback.replay]
 
-with Speaker = WebAudio {}, Copier = BrowserCopier {}
+with Speaker = WebAudio {}, Copier = BrowserCopier {}, Lettering = CanvasLettering {}
 
 view Page() {
   <div class="game dark" on.keydown={keys.press(event)}>

@@ -4,6 +4,7 @@ import browser
 import math { pi, tau }
 import ../rules/vector { Vector }
 import ./camera { Camera }
+import ./lettering { Lettering }
 
 pub table Ink | rgb: Str {
   real        | "255 205 92"
@@ -70,9 +71,8 @@ pub fn Brush.label(self, center: Vector, text: Str, ink: Ink, opacity: F64, size
   // A dark edge keeps the words legible where a trail runs under them.
   @pen.stroke_style = Ink.night.at(0.8 * opacity)
   @pen.line_width = 4
-  @pen.stroke_text(text, at.x, at.y)
   @pen.fill_style = ink.at(opacity)
-  @pen.fill_text(text, at.x, at.y)
+  Lettering.write(@pen, text, at)
 }
 
 // How many yards across the range a short label's center has to be from what it stands beside.

@@ -1,0 +1,132 @@
+import test_tabs { BrowserTab, css, wait }
+import ../helpers { canvas, game_after, guessed, point_at, resume, whole_volley }
+import ../rules/course
+import ../rules/grip
+import ../rules/range { Mass }
+import ../rules/replay { replay_all }
+import ./camera { Camera }
+
+with test_tabs, Lettering = Reader {}
+
+type Reader {}
+
+Reader is Lettering {
+  fn write(self, _pen: CanvasRenderingContext2D, _text: Str, _at: Vector) {}
+}
+
+// `at` is on the range.
+data Word { text: Text, at: Vector }
+
+// The range stands up on the first of these, and lies down on the second.
+const screens = [(700, 1100), (1280, 800)]
+
+// All the words of one frame, which is the one that a change of size causes.
+fn read_range(tab: BrowserTab, screen: (Int, Int)) -> List<Word> {
+  wait(1s)
+  earlier = Lettering.write.calls.size
+  tab.resize(screen.0, screen.1)
+  wait(1s)
+  box = tab.bounding_box(canvas())
+  fitted = Camera { width: box.width, height: box.height }
+  Lettering.write.calls[earlier..].map(call => Word {
+    text: call.args.text,
+    at: fitted.to_range(call.args.at),
+  })
+}
+
+// The words that are level with this point, and within `reach` yards to either side of it.
+fn words_by(words: [Word], x: Int, y: Int, reach: F64 = 1.0) -> List<Text> {
+  near =
+    words.filter(word => (word.at.x - F64(x)).abs() < 1.0 and (word.at.y - F64(y)).abs() < reach)
+  near.map(word => word.text).sorted()
+}
+
+fn expect_signs(words: [Word]) {
+  for yards in 100..=800 by 100 {
+    expect words_by(words, yards, 620, reach: 20.0) == ["{yards}"]
+  }
+}
+
+// A marker's letter is on it, and its weight is beside it.
+fn expect_marker(words: [Word], marker: Mass, letter: Str, weight: Str) {
+  expect words_by(words, marker.x, marker.y) == [letter]
+  expect words_by(words, marker.x, marker.y, reach: 130.0) == [weight, letter]
+}
+
+test "every word on the range is true of what it labels, in the dark and in the light" {
+  set_time_limit(120s)
+  a = Mass { x: 690, y: 270, weight: 70 }
+  b = Mass { x: 540, y: 150, weight: 50 }
+  c = Mass { x: 280, y: 250, weight: 60 }
+  var playing = game_after(List.filled(6, 50))
+  for index, marker in [a, b, c] { playing.put_marker(index, marker) }
+  tab = resume(playing)
+  tab.set_frame_rate(5)
+  for screen in screens {
+    words = read_range(tab, screen)
+    expect_signs(words)
+    expect_marker(words, a, "A", "70 Mt")
+    expect_marker(words, b, "B", "50 Mt")
+    expect_marker(words, c, "C", "60 Mt")
+    expect words.size == 8 + 6
+  }
+
+  tab.click("Lock in my guess")
+  expect tab.is_visible("75 of 100 points")
+  wait(whole_volley)
+  for screen in screens {
+    words = read_range(tab, screen)
+    expect_signs(words)
+    expect [a, b, c].map(marker => words_by(words, marker.x, marker.y)) == [["A"], ["B"], ["C"]]
+    expect words_by(words, 701, 253, reach: 80.0) == ["84 Mt"]
+    expect words_by(words, 518, 129, reach: 80.0) == ["51 Mt"]
+    expect words_by(words, 264, 265, reach: 80.0) == ["55 Mt"]
+    tees = [88, 161, 250, 358, 409, 512].map(across => words_by(words, 0, across))
+    expect tees == [["1"], ["2"], ["3"], ["4"], ["5"], ["6"]]
+    expect words.size == 8 + 3 + 3 + 6
+  }
+}
+
+test "a marker's words match the panel's once another is removed, and while its knob is pulled" {
+  set_time_limit(120s)
+  playing = guessed(List.filled(6, 50), List.filled(3, (0, 0, 0)))
+  tab = resume(playing)
+  tab.click("Remove marker A")
+  left = playing.markers[1..]
+  knob = grip.knob(left[0])
+  point_at(tab, knob.x, knob.y)
+  tab.pointer_down()
+  point_at(tab, knob.x + 10.0, knob.y)
+  words = read_range(tab, (1200, 800))
+  (letters, weights) = (tab.texts(css(".markers .letter")), tab.texts(css(".markers .weight")))
+  expect letters == ["A", "B"] and weights[0] != "51 Mt" and weights[1] == "84 Mt"
+  for index, marker in left { expect_marker(words, marker, letters[index], weights[index]) }
+  expect words.size == 8 + 4
+}
+
+test "in the light, the letters, weights and shots' numbers match the panel's" {
+  set_time_limit(120s)
+
+  // These markers are in the opposite order to their asteroids.
+  var playing = guessed(List.filled(each(0, 2, 8), 50), List.filled(3, (-90, 0, -9)))
+  expect playing.lock_in()
+  round = course.round_at(42, playing.hole)
+  tab = resume(playing)
+  words = read_range(tab, (1200, 800))
+  for marker in playing.markers {
+    letter = words_by(words, marker.x, marker.y).join(" ")
+    weight = words_by(words, marker.x + 90, marker.y, reach: 80.0).join(" ")
+    cards = tab.texts(css(".pairs li", showing: "Guessed {marker.weight}, was {weight}"))
+    expect cards.size == 1
+      and cards[0].starts_with("{letter} ")
+      and cards[0].ends_with("was {weight}")
+  }
+
+  for index, flights in replay_all(round.shots, round.asteroids, playing.markers) {
+    number = words_by(words, 0, round.shots[index].tee).join(" ")
+    outcome = flights.parting_yards().map(yards => "Parts at {yards} yd") else "Stays together"
+    expect tab.texts(css(".shots button")).has("{number} {outcome}")
+  }
+
+  expect words.size == 8 + 2 * playing.markers.size + round.shots.size
+}
