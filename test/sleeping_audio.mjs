@@ -65,7 +65,7 @@ const server = createServer(async (request, response) => {
   const path = new URL(request.url, "http://site").pathname.replace(/\/$/, "/index.html")
   const body = await readFile(join(process.env.SITE, path)).catch(() => null)
   response.writeHead(body ? 200 : 404, { "content-type": types[extname(path)] ?? "" }).end(body)
-}).listen(process.env.PORT, "127.0.0.1")
+}).listen(0, "127.0.0.1")
 
 // Chromium's own sandbox can't start as root.
 const profile = await mkdtemp(join(tmpdir(), "sleeping-audio-"))
@@ -141,7 +141,7 @@ try {
   const source = `(${tapAudio})(); localStorage.game ??= '${JSON.stringify(game)}'`
   await send("Page.enable", {}, sessionId)
   await send("Page.addScriptToEvaluateOnNewDocument", { source }, sessionId)
-  await send("Page.navigate", { url: `http://127.0.0.1:${process.env.PORT}/` }, sessionId)
+  await send("Page.navigate", { url: `http://127.0.0.1:${server.address().port}/` }, sessionId)
   assert.equal((await fly("Hit the balls")).notes, 12)
 
   for (const refusal of ["no answer", "error"]) {
