@@ -90,10 +90,11 @@ nothing until the guess is locked in. That the receipt is given only when a voll
 saved game, and that a replay stops when the hole changes, are only tested.
 
 **A volley may be paused, but not studied.** The help and the scorecard pause it, and in the dark
-its balls, glows, rings and lines are hidden until it goes on. It's proved that, until the guess is
-locked in, the code that paints balls and rings runs only while a volley is under way with neither
-dialog open, and that nothing hides them in the replay or the demo. That the machine's flash is
-hidden too, and that the volley goes on from where it stopped, are only tested.
+its balls, glows, rings and lines are hidden until it goes on. It also waits while its tab is hidden.
+It's proved that, until the guess is locked in, the code that paints balls and rings runs only while
+a volley is under way with neither dialog open, and that no pause or dialog stops it in the replay
+or the demo. That the canvas is then wiped of them and of the machine's flash, and that a volley
+goes on from just where it stopped, are only tested.
 
 **A card isn't lost unless the player gives it up.** The compiler sees that a course is started only
 with consent. It's proved that consent comes only from a yes, unless the game is untouched, or is
@@ -103,8 +104,8 @@ question. That this rule is given the newest save, and that a yes does start the
 tested.
 
 **The sound can be turned off.** It's proved that no note is started while it's off, and that the
-audio isn't woken. A note that has begun, or the rest of a score's short tune, plays out. The button,
-and which notes are played when, are only tested. Nobody has listened to them.
+audio isn't then asked to wake. A note that has begun, or the rest of a score's short tune, plays
+out. The button, and which notes are played when, are only tested. Nobody has listened to them.
 
 **Suspended audio is woken, and no note is saved up for it.** With the sound on, each hit, lock-in
 or replay asks the browser to wake it. Until it does, notes are dropped, and so is the rest of any
@@ -139,7 +140,8 @@ keys can make any guess that the mouse can.
 In site/src, rules/ has the physics, the courses and the scoring, with no vars or views. state/ has
 what the page remembers, paint/ draws the canvas, views/ has the markup, and words.stet has the
 phrases. A change to the physics or to rules/course.stet changes what each course number means,
-and the fingerprints in rules/course.tests then fail.
+and the fingerprints in rules/course.tests then fail. Notes, copied text and the canvas's words
+leave by the ports Speaker, Copier and Lettering, where tests can fake the browser.
 
 The page uses Stet's look, icons, dialogs, toasts, tooltips, shortcuts and data table. It leaves out
 extra/gestures, which pans and zooms a whole picture, since the range stays still and a drag holds
