@@ -3,12 +3,14 @@
 A game of nine holes at a driving range in space, where the asteroids are too dark to see. Watch
 the golf balls curve, and mark the position and weight of whatever bent them.
 
-1. **Hit the balls.** They leave no trails. A hole gives you three to five volleys, all the same.
+1. **Hit the balls.** They leave no trails. A hole gives you three to five volleys, and the machine
+   hits the same shots in each.
 2. **Mark.** Press the range to put down a marker, drag it to move it, and pull its knob to set its
    weight. In any volleys that are left, a blue ring flies with each ball, pulled only by your
    markers.
-3. **Lock in your guess.** The lights come on, and the shots are replayed through both arrangements,
-   with a pink dot where each pair of flights parts company.
+3. **Test a hunch.** After the first volley, you may spend any of the others on a ball of your own.
+4. **Lock in your guess.** The lights come on, and the shots are replayed through both arrangements,
+   with a numbered pink dot where each pair of flights parts company.
 
 Hole 3 adds a second asteroid, and hole 7 a third. The game is saved in the browser as you go. There
 are 9,999 courses, and a link such as `/?course=42` gives a friend the same one. It works with a
@@ -22,6 +24,22 @@ It's written in Stet, whose pages are experimental. It has only been tried in Ch
     stet test --scripts     # also lays out courses as JavaScript, and tries the real audio
     slow/every_course.sh    # checks every hole of every course
     stet release            # writes the site to site/dist
+
+## A ball of your own
+
+- "Aim my own ball", or B, is offered once the hole's first volley has flown, while a volley is left,
+  nothing is flying and the guess isn't locked. Aiming and cancelling are free. Hitting the ball
+  spends one volley and no points, and ends aiming.
+- An aim is a tee from 50 to 550 yards across, an angle up to 30° left or right, and a speed from 120
+  to 300 yards a second. A hole starts at 300, straight and 200, and keeps the last aim until a reload.
+- While you aim, a dashed blue line shows the flight that your markers alone would give. Markers
+  can't be changed, nor a volley hit, nor the guess locked. Aiming ends without a hit if another tab
+  spends the last volley, locks in, or changes hole or course.
+- The ball flies alone, and is saved with its volley. It's then one of the hole's shots, numbered
+  after the machine's, and every later volley and the replay hit it too. A new hole has none, and nor
+  has a game that was saved before there were any.
+- In the replay, no shot's number overlaps another, at a tee or at a dot.
+- At 390 by 700, the whole range and the controls for guessing or aiming show without scrolling.
 
 ## The rules, and how they're kept
 
