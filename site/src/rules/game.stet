@@ -1,29 +1,34 @@
 // One player's way round a course. A move that isn't allowed just now changes nothing.
 import json { Json }
+import ./aim { Aim }
 import ./course { CourseNumber, Hole, asteroid_count, hole_count, round_at }
 import ./pairing { best_pairs, score_of }
 import ./range { Mass }
 import ./scoring { Points }
 
-// How many times the machine will hit a hole's shots before the guess is locked in.
+// How many volleys a hole gives before the guess is locked in. An own ball takes one of them.
 pub fn volleys_allowed(hole: Hole) -> Int {
   claim result == if hole < 3 { 3 } else if hole < 7 { 4 } else { 5 }
 
   2 + asteroid_count(hole)
 }
 
-// The card has the score of each hole whose guess has been locked in.
+// The card has the score of each hole whose guess has been locked in. `own_balls` are those that
+// the player has hit on this hole, in order.
 pub type Game {
   pub readonly course: CourseNumber,
   pub readonly hole: Hole = 1,
   pub readonly card: List<Points> = [],
   pub readonly markers: List<Mass> = [],
   pub readonly volleys_used: Int = 0,
+  pub readonly own_balls: List<Aim> = [],
 }
   claim @card.size == @hole - 1 or @card.size == @hole
   claim 0 <= @volleys_used <= volleys_allowed(@hole)
   claim @markers.size <= asteroid_count(@hole)
   claim if @card.size == @hole { @markers.size == asteroid_count(@hole) }
+  // Each own ball has had a volley to itself, and the machine had the first.
+  claim @own_balls.is_empty() or @own_balls.size < @volleys_used
   // No move, even one that's added later, takes back a score, a locked guess or a volley.
   claim every method {
     @course == old @course
@@ -32,6 +37,14 @@ pub type Game {
       and (every index, points in old @card { @card[index] == points })
       and (@hole > old @hole or @volleys_used >= old @volleys_used)
       and (@hole > old @hole or old @card.size < old @hole or @markers == old @markers)
+  }
+  // Nor does any change an own ball, or add one for more or less than a volley.
+  claim every method {
+    @hole > old @hole
+      or @own_balls == old @own_balls
+      or (@own_balls.size == old @own_balls.size + 1
+        and (every index, ball in old @own_balls { @own_balls[index] == ball })
+        and @volleys_used == old @volleys_used + 1)
   }
 
 pub Game is Json
@@ -52,6 +65,32 @@ pub fn Game.use_volley(edit self) -> Bool {
 
   if @is_locked() or @volleys_left() == 0 { return false }
   @volleys_used += 1
+  true
+}
+
+pub fn Game.can_hit_own(self) -> Bool {
+  not @is_locked() and @volleys_used > 0 and @volleys_left() > 0
+}
+
+// The ball was aimed on this course and hole, which another tab may have left since.
+pub fn Game.hit_own(edit self, ball: Aim, number: CourseNumber, hole: Hole) -> Bool {
+  claim result
+    == (@course == number
+      and @hole == hole
+      and @card.size < @hole
+      and 1 <= old @volleys_used < volleys_allowed(@hole))
+  claim if not result { self == old self }
+  claim if result {
+    self == Game {
+      ..old self,
+      volleys_used: old @volleys_used + 1,
+      own_balls: old @own_balls + [ball],
+    }
+  }
+
+  if @course != number or @hole != hole or not @can_hit_own() { return false }
+  @volleys_used += 1
+  @own_balls.push(ball)
   true
 }
 
@@ -106,11 +145,11 @@ pub fn Game.next_hole(edit self) {
   claim @card == old @card and @course == old @course
   claim if not old @is_locked() or old @is_over() { self == old self }
   claim if old @card.size == old @hole and old @hole < 9 {
-    @hole == old @hole + 1 and @markers.is_empty() and @volleys_used == 0
+    @hole == old @hole + 1 and @markers.is_empty() and @volleys_used == 0 and @own_balls.is_empty()
   }
 
   if not @is_locked() or @is_over() { return }
-  self = Game { course: @course, hole: @hole + 1, card: @card }
+  self = Game { course: @course, hole: @hole + 1, card: @card, own_balls: [] }
 }
 
 // Starts a course in place of the saved game. The player has agreed to lose `given_up`, but another

@@ -45,3 +45,29 @@ test "a game reads back as it was saved, and one that breaks the rules doesn't r
   expect json.try_decode<Game>(`{"course":42,"hole":5,"card":[]}`) is none
   expect json.try_decode<Game>(`{"course":42,"hole":1,"card":[90]}`) is none
 }
+
+const hunch = Aim { tee: 200, angle: 5, speed: 180 }
+
+test "an own ball takes one volley, but never the first, and stays on its hole" {
+  var game = Game(42)
+  expect not game.hit_own(hunch, 42, 1) and game.use_volley()
+  expect not game.hit_own(hunch, 43, 1) and not game.hit_own(hunch, 42, 2)
+  expect game.hit_own(hunch, 42, 1) and game.volleys_left() == 1
+  expect game.hit_own(aim.first_aim, 42, 1) and not game.hit_own(hunch, 42, 1)
+  guess_exactly(edit game)
+  expect game.lock_in() and game.card == [100] and game.own_balls == [hunch, aim.first_aim]
+  expect json.try_decode<Game>(json.encode(game)) == game
+  game.next_hole()
+  expect game.own_balls == [] and game.volleys_left() == 3
+}
+
+test "an older save has no own balls, and one that's unpaid for or out of bounds doesn't read" {
+  expect json.decode<Game>(`{"course":42,"volleys_used":2}`).own_balls == []
+  reads = [(2, 550), (1, 550), (2, 551)].map(((used, tee)) => {
+    ball = `{"angle":-30,"speed":120,"tee":` + "{tee}}"
+    text = `{"course":42,"volleys_used":` + "{used}" + `,"own_balls":[` + ball + "]}"
+    json.try_decode<Game>(text) is not none
+  })
+
+  expect reads == [true, false, false]
+}

@@ -1,0 +1,25 @@
+// How the player aims a ball of their own.
+import ./flight { Shot }
+import ./vector { Vector }
+
+pub const leftmost_tee = 50
+pub const rightmost_tee = 550
+pub const widest_angle = 30
+pub const slowest = 120
+pub const fastest = 300
+
+// These are in yards across the range, degrees to the machine's right, and yards a second.
+pub type Tee = Int where leftmost_tee <= it <= rightmost_tee
+pub type Angle = Int where -widest_angle <= it <= widest_angle
+pub type Speed = Int where slowest <= it <= fastest
+
+pub data Aim { tee: Tee, angle: Angle, speed: Speed }
+
+pub const first_aim = Aim { tee: 300, angle: 0, speed: 200 }
+
+pub fn Aim.shot(self) -> Shot {
+  claim result.tee == @tee
+
+  radians = F64(@angle).to_radians()
+  Shot { tee: @tee, velocity: Vector { x: radians.cos(), y: radians.sin() } * F64(@speed) }
+}
