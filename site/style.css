@@ -2,9 +2,10 @@
 
 @palette { color: #5cd6ff; gray: cool }
 
-/* The first three colors are the same as the canvas's inks, in src/paint/brush.stet. */
+/* The first four colors are the same as the canvas's inks, in src/paint/brush.stet. */
 :root {
   --real: rgb(255 205 92);
+  --own: rgb(190 150 255);
   --guess: rgb(92 214 255);
   --parting: rgb(255 106 170);
   --night: #070918;
@@ -171,6 +172,11 @@ canvas.editable.grabbable:active { cursor: grabbing }
   font-weight: 700;
 }
 
+.own-balls { margin: 0; padding: 0; color: var(--dim); font-size: 0.8rem; list-style: none }
+.own-balls li { margin: 0 }
+.own-balls b { color: var(--own) }
+.own-balls b::before { content: "◆ " / "" }
+
 /* Reviewing */
 
 .verdict { outline: 0 }
@@ -208,6 +214,7 @@ canvas.editable.grabbable:active { cursor: grabbing }
 
 .shots .parted { color: #ff9cc6 }
 .shots b { margin-right: 0.2rem; color: var(--real) }
+.shots .own b { display: block; color: var(--own) }
 .shots [aria-pressed="true"] { border-color: var(--real); background: var(--raised) }
 
 /* The scorecard */

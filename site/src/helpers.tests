@@ -2,13 +2,15 @@
 import json
 import test_tabs { BrowserTab, TestColor, css, open_blank_tab, wait }
 import ./paint/camera { Camera }
+import ./rules/aim { Aim }
 import ./rules/course
 import ./rules/game { Game }
 import ./rules/range { Mass }
 import ./rules/vector { Vector }
 
-// Long enough for any volley to end.
+// Long enough for any volley of the machine's shots to end, and then for one with four own balls.
 pub const whole_volley = 13s
+pub const longest_volley = 16s
 
 pub fn canvas() -> Text { css("#range") }
 
@@ -83,3 +85,22 @@ pub fn is_pink(tab: BrowserTab, point: Vector) -> Bool {
   color = color_on_range(tab, point)
   color.a > 200 and color.r > 240 and color.g < 130
 }
+
+// Whether an own ball, or its trail, is within a few yards of this point of the range.
+pub fn is_violet(tab: BrowserTab, point: Vector) -> Bool {
+  [0.0, -5.0, 5.0].any(aside => {
+    color = color_on_range(tab, point + Vector { y: aside })
+    color.a > 150 and color.b > 240 and 170 < color.r < 215 and color.g < color.r - 20
+  })
+}
+
+// The first hole of a course, after one volley and then these own balls.
+pub fn after_a_volley(markers: [Mass], own_balls: [Aim], on_course: Int = 42) -> Game {
+  var playing = Game(on_course)
+  expect playing.use_volley()
+  for index, marker in markers { playing.put_marker(index, marker) }
+  for ball in own_balls { expect playing.hit_own(ball, on_course, 1) }
+  playing
+}
+
+pub fn own_ball_list(tab: BrowserTab) -> List<Text> { tab.texts(css(".own-balls li")) }

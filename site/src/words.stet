@@ -1,4 +1,5 @@
 // How the page puts things into words.
+import ./rules/aim { Aim }
 import ./rules/course { hole_count }
 import ./rules/game { Game }
 import ./rules/pairing { Pair }
@@ -13,6 +14,12 @@ pub fn place(mass: Mass) -> Text {
   side = if aside == 0 { "center" } else if aside < 0 { "{-aside} left" } else { "{aside} right" }
   "{mass.x} yd out, {side}"
 }
+
+pub fn angle(degrees: Int) -> Text {
+  if degrees == 0 { "straight" } else if degrees < 0 { "{-degrees}° left" } else { "{degrees}° right" }
+}
+
+pub fn launch(ball: Aim) -> Text { "Tee {ball.tee}, {angle(ball.angle)}, {ball.speed} yd/s" }
 
 // What a caddie would say to do next, while the asteroids are still dark.
 pub fn advice(playing: Game, is_in_flight: Bool) -> Str {
@@ -88,3 +95,4 @@ expect standing([30, 0]) == "3 over par after 2 holes"
 expect [to_par(-3), to_par(0), to_par(2)] == ["−3", "E", "+2"]
 expect place(Mass { x: 410, y: 280, weight: 50 }) == "410 yd out, 20 left"
 expect place(Mass { x: 0, y: 600, weight: 50 }) == "0 yd out, 300 right"
+expect launch(Aim { tee: 50, angle: -30, speed: 300 }) == "Tee 50, 30° left, 300 yd/s"

@@ -2,26 +2,32 @@
 import ../rules/flight { Flight }
 import ../rules/replay { Replay }
 import ../rules/volley { ball_at, brightness }
-import ./brush { Brush, Ink }
+import ./brush { Brush, Ink, shot_ink }
 
 pub fn paint_ghosts(brush: Brush, replays: [Replay], time: F64) {
   for index, replay in replays { paint_ghost(brush, replay, time - volley.launch_time(index)) }
 }
 
-pub fn paint_balls(brush: Brush, replays: [Replay], time: F64) {
+pub fn paint_balls(brush: Brush, replays: [Replay], first_own: Int, time: F64) {
   for index, replay in replays {
-    paint_real(brush, replay.real, time - volley.launch_time(index))
+    paint_real(brush, replay.real, time - volley.launch_time(index), shot_ink(index, first_own))
   }
 }
 
 fn ball_radius(brush: Brush) -> F64 { max(brush.pixels(5.0), 3.5) }
 
-fn paint_real(brush: Brush, flight: Flight, age: F64) {
+// The player's balls differ in shape as well as in color.
+fn paint_real(brush: Brush, flight: Flight, age: F64, ink: Ink) {
   light = brightness(flight, age)
   if light == 0.0 { return }
   (center, radius) = (ball_at(flight, age), ball_radius(brush))
-  brush.glow(center, radius * 6.0, :real, light * 0.9)
-  brush.disc(center, radius, Ink.real.at(light))
+  brush.glow(center, radius * 6.0, ink, light * 0.9)
+  if ink == :own {
+    brush.diamond(center, radius * 1.6, ink.at(light))
+  } else {
+    brush.disc(center, radius, ink.at(light))
+  }
+
   brush.disc(center, radius * 0.65, Ink.white.at(light))
 }
 

@@ -8,6 +8,7 @@ import ./lettering { Lettering }
 
 pub table Ink | rgb: Str {
   real        | "255 205 92"
+  own         | "190 150 255"
   guess       | "92 214 255"
   parting     | "255 106 170"
   turf        | "96 232 176"
@@ -16,6 +17,9 @@ pub table Ink | rgb: Str {
 }
 
 pub fn Ink.at(self, opacity: F64) -> Text { "rgb({@rgb} / {opacity.to_fixed(3)})" }
+
+// The color of the shot at `index`, if those from `first_own` on are the player's.
+pub fn shot_ink(index: Int, first_own: Int) -> Ink { if index < first_own { :real } else { :own } }
 
 pub data Brush { pen: CanvasRenderingContext2D, camera: Camera }
 
@@ -37,6 +41,13 @@ pub fn Brush.ring(
 ) {
   @trace_circle(center, radius)
   @stroke(color, width, dash)
+}
+
+// A square on its corner, which reaches `radius` from its center.
+pub fn Brush.diamond(self, center: Vector, radius: F64, color: Str) {
+  reach = radius / @camera.scale()
+  (along, across) = (Vector { x: reach }, Vector { y: reach })
+  @polygon([center + along, center + across, center - along, center - across], color)
 }
 
 // A light that's brightest at its center, and fades to nothing at `radius`.

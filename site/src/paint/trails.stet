@@ -3,22 +3,23 @@ import ../rules/flight { Flight }
 import ../rules/replay { Replay }
 import ../rules/vector { Vector }
 import ../rules/volley { ball_at }
-import ./brush { Brush, Ink }
+import ./brush { Brush, Ink, shot_ink }
 
 // A rung joins the two balls' positions at every this many ticks, once they've parted.
 const rung_ticks = 6
 
 // If one shot is singled out, the others are dimmed.
-pub fn paint_trails(brush: Brush, replays: [Replay], time: F64, singled_out: Int?) {
+pub fn paint_trails(brush: Brush, replays: [Replay], first_own: Int, time: F64, singled_out: Int?) {
   for index, replay in replays {
     age = time - volley.launch_time(index)
     if age < 0.0 { continue }
     strength = if singled_out is none or singled_out == index { 1.0 } else { 0.15 }
+    ink = shot_ink(index, first_own)
     paint_rungs(brush, replay, age, strength)
-    brush.line(flown(replay.real, age), Ink.real.at(0.9 * strength), width: 2.5)
+    brush.line(flown(replay.real, age), ink.at(0.9 * strength), width: 2.5)
     brush.line(flown(replay.guessed, age), Ink.guess.at(strength), width: 2.0, dash: 6.0)
     paint_parting(brush, replay, age, strength)
-    paint_tee(brush, replay.real.at(0), index, strength)
+    paint_tee(brush, replay.real.at(0), index, ink, strength)
   }
 }
 
@@ -46,8 +47,8 @@ fn paint_parting(brush: Brush, replay: Replay, age: F64, strength: F64) {
   brush.disc(point, 5.0, Ink.parting.at(strength))
 }
 
-fn paint_tee(brush: Brush, tee: Vector, index: Int, strength: F64) {
+fn paint_tee(brush: Brush, tee: Vector, index: Int, ink: Ink, strength: F64) {
   brush.disc(tee, 9.0, Ink.night.at(1.0))
-  brush.ring(tee, 9.0, Ink.real.at(strength))
-  brush.label(tee, "{index + 1}", :real, strength, size: 11)
+  brush.ring(tee, 9.0, ink.at(strength))
+  brush.label(tee, "{index + 1}", ink, strength, size: 11)
 }

@@ -1,6 +1,7 @@
 // The clock that the balls fly by.
 import tab
 import ../rules/flight { ticks_per_second }
+import ../rules/lineup { Lineup }
 import ../rules/replay { replay_all }
 import ../rules/volley
 import ./guess
@@ -12,7 +13,14 @@ import ./speaker { Speaker }
 // If the browser stalls for longer than this, the balls wait for it.
 const longest_frame_ms = 200.0
 
-pub live replays = replay_all(session.round.shots, session.round.asteroids, guess.markers)
+// A volley in the dark keeps the shots that it began with, even if another tab adds one.
+pub var paid_for: Lineup? = none
+live lineup: Lineup =
+  (if session.is_guessing { @paid_for } else { none }) else :all(session.current.own_balls)
+
+pub live shots = @lineup.shots(session.round.shots)
+pub live first_own = @lineup.first_own(session.round.shots)
+pub live replays = replay_all(@shots, session.round.asteroids, guess.markers)
 pub live duration = volley.duration(@replays)
 
 // The time is in ticks. It's none between volleys, when the picture is as the last one left it.
@@ -24,7 +32,10 @@ pub live percent = @time / @duration * 100.0
 // The balls wait while a dialog covers them.
 pub live is_flying = @is_running and sheets.shown is none
 
-pub fn hit(_counted: CountedVolley) { play() }
+pub fn hit(counted: CountedVolley) {
+  @paid_for = counted.lineup
+  play()
+}
 
 // The replay's controls do nothing in the dark, where they would give a free look at the balls.
 pub fn replay() {
@@ -43,6 +54,7 @@ fn play() {
 }
 
 pub fn finish() {
+  @paid_for = none
   @clock = none
   @is_running = false
 }

@@ -2,6 +2,7 @@
 import storage
 import ../rules/course { CourseNumber, round_at }
 import ../rules/game { Game }
+import ../rules/lineup { Lineup }
 import ../rules/range { Mass }
 import ./consent { Consent }
 
@@ -20,11 +21,12 @@ pub fn start(number: CourseNumber, consent: Consent) -> Bool {
   @saved.change(it => game.start_over(edit it, number, consent.given_up))
 }
 
-// It takes one of these to hit the balls in the dark.
-pub check CountedVolley {}
+// It takes one of these to hit the balls in the dark, and it says which of them were paid for.
+pub check CountedVolley { pub lineup: Lineup }
 
 pub fn use_volley() -> CountedVolley? {
-  if @saved.change(it => it.use_volley()) { CountedVolley {} } else { none }
+  if not @saved.change(it => it.use_volley()) { return none }
+  CountedVolley { lineup: :all(@current.own_balls) }
 }
 
 pub fn put_marker(index: Int, marker: Mass) { @saved.change(it => it.put_marker(index, marker)) }

@@ -8,6 +8,7 @@ import ../state/moves
 import ../state/playback
 import ../state/session
 import ../words
+import ./own_balls { OwnBalls }
 
 pub view Guessing() {
   live hole = session.current.hole
@@ -27,6 +28,7 @@ pub view Guessing() {
       }
     }
   </ul>
+  <OwnBalls/>
   <button
     class="lock onward"
     disabled={not session.current.can_lock_in()}

@@ -8,6 +8,7 @@ import ../state/playback
 import ../state/answer
 import ../state/session
 import ../words
+import ./own_balls { OwnBalls }
 
 pub view Review(score: Points) {
   live grade = grade_of(score)
@@ -22,6 +23,7 @@ pub view Review(score: Points) {
   </ul>
   <ReplayControls/>
   <Shots/>
+  <OwnBalls/>
   <button class="hit onward" on.click={moves.go_on()}>
     if session.current.is_over() { "See my scorecard" } else { "Next hole" }
     <Icon name={icons.arrow_right}/>
@@ -64,13 +66,17 @@ view ReplayControls() {
 view Shots() {
   <div class="shots" role="group" aria-label="Pick out one shot">
     for index, replay in playback.replays key index {
+      is_own = index >= playback.first_own
       <button
         class="plain"
+        class.own={is_own}
         class.parted={replay.parting is not none}
         aria-pressed={answer.singled_out == index}
         on.click={answer.toggle_shot(index)}
       >
-        <b>"{index + 1} "</b>
+        <b>
+          "{index + 1} " if is_own { "Yours " }
+        </b>
         if replay.parting_yards() is some(yards) { "Parts at {yards} yd" } else { "Stays together" }
       </button>
     }

@@ -104,7 +104,16 @@ fn current_scene() -> Scene {
   // The balls are those of the saved game's own hole, and the lights show all of its asteroids.
   spec in_play = course.round_at(session.current.course, session.current.hole)
   claim if session.has_begun {
-    identical(result.replays, replay_all(in_play.shots, in_play.asteroids, guess.markers))
+    identical(result.replays, replay_all(result.shots, in_play.asteroids, guess.markers))
+  }
+
+  // The replay has the machine's shots and then every own ball, and a volley has what was paid for.
+  claim if session.has_begun and session.current.is_locked() {
+    identical(result.shots, in_play.shots + session.current.own_balls.map(ball => ball.shot()))
+  }
+
+  claim if session.is_guessing and playback.paid_for is some(lineup) {
+    identical(result.shots, lineup.shots(in_play.shots))
   }
 
   claim if session.has_begun and result.lighting is :lit(pairs, _, _) {
@@ -130,7 +139,8 @@ fn current_scene() -> Scene {
   }
 
   Scene {
-    shots: session.round.shots,
+    shots: playback.shots,
+    first_own: playback.first_own,
     replays: playback.replays,
     time: playback.time,
     lighting,
