@@ -83,13 +83,18 @@ main { display: grid; grid-template: minmax(0, 1fr) / minmax(0, 1fr) var(--panel
   text-transform: uppercase;
 }
 
-/* A gold button is about the real balls, and a blue one is about the guess. */
+/* A gold button is about the machine's balls, a violet one the player's, and a blue one the guess. */
 
 .hit, .lock { min-height: 2.9rem; border: 0; color: var(--night); font-size: 1rem; font-weight: 700 }
 .hit { background: var(--real) }
+.hit.own { background: var(--own) }
 .lock { background: var(--guess) }
 :is(.hit, .lock):hover:enabled { filter: brightness(1.1) }
 :is(.hit, .lock):disabled { background: var(--raised); color: var(--dim); opacity: 0.7 }
+
+.second { border: 1px solid var(--own); background: none; color: var(--own); font-weight: 700 }
+.second:hover:enabled { background: var(--raised) }
+.second:disabled { border-color: var(--edge); color: var(--dim); opacity: 0.7 }
 
 .onward { margin-top: auto }
 
@@ -111,6 +116,8 @@ main { display: grid; grid-template: minmax(0, 1fr) / minmax(0, 1fr) var(--panel
 .lessons b::before { counter-increment: lesson; content: counter(lesson) ". " }
 
 /* Guessing */
+
+#task { outline: 0 }
 
 /* It has room for its longest text, so that the sliders below it never move. */
 .advice { display: flex; align-items: center; min-height: 3lh; color: #dde2fb }
@@ -171,6 +178,13 @@ canvas.editable.grabbable:active { cursor: grabbing }
   color: var(--guess);
   font-weight: 700;
 }
+
+.aim { display: grid; gap: 0.75rem }
+.setting { display: grid; grid-template-columns: auto 1fr auto; align-items: center; gap: 0.2rem 0.5rem }
+.setting p { display: flex; grid-column: 1 / -1; justify-content: space-between; color: var(--dim); font-size: 0.875rem }
+.setting b { color: var(--foreground); font-variant-numeric: tabular-nums }
+.setting button { border: 1px solid var(--edge); background: var(--raised); touch-action: manipulation }
+.setting input { width: 100%; margin: 0; accent-color: var(--own) }
 
 .own-balls { margin: 0; padding: 0; color: var(--dim); font-size: 0.8rem; list-style: none }
 .own-balls li { margin: 0 }

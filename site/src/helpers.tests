@@ -104,3 +104,18 @@ pub fn after_a_volley(markers: [Mass], own_balls: [Aim], on_course: Int = 42) ->
 }
 
 pub fn own_ball_list(tab: BrowserTab) -> List<Text> { tab.texts(css(".own-balls li")) }
+
+pub fn shown_aim(tab: BrowserTab) -> List<Text> { tab.texts(css(".setting b")) }
+pub fn is_aiming(tab: BrowserTab) -> Bool { tab.is_visible("Hit my ball") }
+
+pub fn aim_at(tab: BrowserTab, ball: Aim) {
+  tab.click("Aim my own ball")
+  for (name, number) in [("Tee", Int(ball.tee)), ("Angle", ball.angle), ("Speed", ball.speed)] {
+    tab.type(name, "{number}")
+  }
+
+  // A press that came sooner, in the same place, would be taken for half of a double click.
+  wait(600ms)
+}
+
+pub fn saved_game(tab: BrowserTab) -> Game { json.decode<Game>(tab.stored(:local, "game") else "") }

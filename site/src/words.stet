@@ -22,8 +22,10 @@ pub fn angle(degrees: Int) -> Text {
 pub fn launch(ball: Aim) -> Text { "Tee {ball.tee}, {angle(ball.angle)}, {ball.speed} yd/s" }
 
 // What a caddie would say to do next, while the asteroids are still dark.
-pub fn advice(playing: Game, is_in_flight: Bool) -> Str {
-  if is_in_flight and playing.markers.is_empty() {
+pub fn advice(playing: Game, is_in_flight: Bool, is_aiming: Bool) -> Str {
+  if is_aiming {
+    "Aiming is free, and hitting your ball costs one volley."
+  } else if is_in_flight and playing.markers.is_empty() {
     "Follow one ball. It turns toward an asteroid, and is fastest where it's nearest."
   } else if is_in_flight {
     "The blue rings feel only your markers. Drag and size a marker until the rings stay on the balls."

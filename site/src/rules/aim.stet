@@ -23,3 +23,14 @@ pub fn Aim.shot(self) -> Shot {
   radians = F64(@angle).to_radians()
   Shot { tee: @tee, velocity: Vector { x: radians.cos(), y: radians.sin() } * F64(@speed) }
 }
+
+// A change to one of the three numbers, which stops at that one's limit.
+pub type Step = tee(Int) | angle(Int) | speed(Int)
+
+pub fn Aim.stepped(self, step: Step) -> Aim {
+  match step {
+    :tee(by) => Aim { ..self, tee: (@tee + by).clamp(leftmost_tee, rightmost_tee) }
+    :angle(by) => Aim { ..self, angle: (@angle + by).clamp(-widest_angle, widest_angle) }
+    :speed(by) => Aim { ..self, speed: (@speed + by).clamp(slowest, fastest) }
+  }
+}

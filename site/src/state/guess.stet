@@ -2,6 +2,7 @@
 import ../rules/grip { Grip, grip_at, new_marker }
 import ../rules/range { Mass }
 import ../rules/vector { Vector }
+import ./aiming
 import ./session
 
 // Nothing is saved until the pointer lets go, so a drag that's interrupted leaves no mark.
@@ -61,7 +62,7 @@ pub fn remove(index: Int) {
 }
 
 pub fn press(pointer: Int, point: Vector, leeway: F64) {
-  if not session.is_guessing { return }
+  if not session.is_guessing or aiming.is_active { return }
   if @drag is some(held) and held.pointer != pointer { return }
   cancel_drag()
   taken = grip_at(@markers, point, leeway) else (grip_in_the_open(point) else return)

@@ -1,5 +1,6 @@
 // What the buttons and the keys do.
 import ../rules/scoring { grade_of }
+import ./aiming
 import ./answer
 import ./guess
 import ./playback
@@ -7,14 +8,36 @@ import ./session
 import ./sheets
 import ./sounds
 
-pub live can_hit =
-  session.is_guessing and session.current.volleys_left() > 0 and not playback.is_running
+live is_idle = not playback.is_running and not aiming.is_active
+
+pub live can_hit = @is_idle and session.is_guessing and session.current.volleys_left() > 0
+pub live can_aim = @is_idle and session.current.can_hit_own()
 
 pub fn hit() {
   if @can_hit and session.use_volley() is some(counted) { playback.hit(counted) }
 }
 
+pub fn start_aiming() {
+  if not @can_aim { return }
+  guess.let_go()
+  aiming.start()
+  Window.focus("task")
+}
+
+pub fn cancel_aiming() {
+  aiming.stop()
+  Window.focus("aim")
+}
+
+pub fn hit_own() {
+  if not aiming.is_active { return }
+  aiming.stop()
+  playback.hit(session.hit_own(copy aiming.current) else return)
+  Window.focus("task")
+}
+
 pub fn lock_in() {
+  if aiming.is_active { return }
   guess.let_go()
   if not session.lock_in() { return }
   playback.replay()

@@ -91,6 +91,14 @@ task stop_between_holes {
   finish()
 }
 
+// If two tabs save within a few milliseconds, one's save is lost. A ball that's lost in that way
+// hasn't been paid for, and is called off while the machine is still winding up.
+task call_off_unsaved_ball {
+  run while @paid_for is some(:alone(index, ball)) and session.current.own_balls.get(index) != ball
+
+  finish()
+}
+
 task run_clock {
   run while @is_flying and tab.visible
 

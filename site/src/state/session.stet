@@ -1,5 +1,6 @@
 // The game that's being played. It's saved at every move, and is the same in every tab.
 import storage
+import ../rules/aim { Aim }
 import ../rules/course { CourseNumber, round_at }
 import ../rules/game { Game }
 import ../rules/lineup { Lineup }
@@ -27,6 +28,12 @@ pub check CountedVolley { pub lineup: Lineup }
 pub fn use_volley() -> CountedVolley? {
   if not @saved.change(it => it.use_volley()) { return none }
   CountedVolley { lineup: :all(@current.own_balls) }
+}
+
+pub fn hit_own(ball: Aim) -> CountedVolley? {
+  (aimed_course, aimed_hole) = (@course_number, @hole)
+  if not @saved.change(it => it.hit_own(ball, aimed_course, aimed_hole)) { return none }
+  CountedVolley { lineup: :alone(@current.own_balls.size - 1, ball) }
 }
 
 pub fn put_marker(index: Int, marker: Mass) { @saved.change(it => it.put_marker(index, marker)) }

@@ -3,24 +3,31 @@ import icons { Icon }
 import ../rules/course { asteroid_count }
 import ../rules/game { volleys_allowed }
 import ../rules/range { Mass }
+import ../state/aiming
 import ../state/guess
 import ../state/moves
 import ../state/playback
 import ../state/session
 import ../words
+import ./aim_controls { AimControls }
 import ./own_balls { OwnBalls }
 
 pub view Guessing() {
   live hole = session.current.hole
 
-  <hgroup>
+  <hgroup id="task" tabindex="-1">
     <p class="eyebrow">"Hole {@hole} of {course.hole_count}"</p>
     <h2>"Find {asteroid_count(@hole).with_noun("dark asteroid", "dark asteroids")}"</h2>
   </hgroup>
   <Volleys/>
-  <p class="advice" role="status">{words.advice(session.current, playback.is_running)}</p>
+  <p class="advice" role="status">{words.advice(session.current, playback.is_running, aiming.is_active)}</p>
+  if aiming.is_active { <AimControls/> } else { <Guess/> }
+  <OwnBalls/>
+}
+
+view Guess() {
   <ul class="markers">
-    for index in 0..asteroid_count(@hole) {
+    for index in 0..asteroid_count(session.hole) {
       if guess.markers.get(index) is some(marker) {
         <MarkerCard index={index} marker={marker}/>
       } else {
@@ -28,7 +35,6 @@ pub view Guessing() {
       }
     }
   </ul>
-  <OwnBalls/>
   <button
     class="lock onward"
     disabled={not session.current.can_lock_in()}
@@ -42,9 +48,19 @@ view Volleys() {
   live left = session.current.volleys_left()
 
   <div class="volleys">
-    <button id="hit" class="hit" disabled={not moves.can_hit} on.click={moves.hit()}>
-      <Icon name={icons.play}/>"Hit the balls"
-    </button>
+    if aiming.is_active {
+      <button class="hit own" on.click={moves.hit_own()}>
+        <Icon name={icons.play}/>"Hit my ball"
+      </button>
+      <button class="second" on.click={moves.cancel_aiming()}>"Cancel"</button>
+    } else {
+      <button id="hit" class="hit" disabled={not moves.can_hit} on.click={moves.hit()}>
+        <Icon name={icons.play}/>"Hit the balls"
+      </button>
+      <button id="aim" class="second" disabled={not moves.can_aim} on.click={moves.start_aiming()}>
+        <Icon name={icons.crosshair}/>"Aim my own ball"
+      </button>
+    }
     <p>
       for index in 0..volleys_allowed(session.current.hole) {
         <span class="pip" class.spent={index >= @left}></span>

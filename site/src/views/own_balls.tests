@@ -1,12 +1,12 @@
 import json
 import test_tabs { css, wait }
 import ../helpers {
-  after_a_volley, is_blue, is_gold, is_pink, is_violet, own_ball_list, resume, whole_volley,
+  after_a_volley, is_blue, is_gold, is_pink, is_violet, own_ball_list, resume, saved_game,
+  whole_volley,
 }
 import ../rules/aim { Aim }
 import ../rules/course
 import ../rules/flight { fly }
-import ../rules/game { Game }
 import ../rules/range { Mass }
 
 with test_tabs
@@ -36,7 +36,7 @@ test "a volley that's under way doesn't gain a ball that another tab hits" {
   set_time_limit(120s)
   tab = resume(after_a_volley([], []))
   tab.click("Hit the balls")
-  var other = json.decode<Game>(tab.stored(:local, "game") else "")
+  var other = saved_game(tab)
   expect other.hit_own(hunch, 42, 1)
   tab.store(:local, "game", json.encode(other))
   wait(5s)
