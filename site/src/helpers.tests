@@ -119,3 +119,28 @@ pub fn aim_at(tab: BrowserTab, ball: Aim) {
 }
 
 pub fn saved_game(tab: BrowserTab) -> Game { json.decode<Game>(tab.stored(:local, "game") else "") }
+
+pub fn touch(tab: BrowserTab, x: F64, y: F64, finger: Int = 1) {
+  pixel = pixel_of(tab, Vector { x, y })
+  tab.finger_down(canvas(), pixel.x, pixel.y, finger: finger)
+}
+
+pub fn slide(tab: BrowserTab, x: F64, y: F64, finger: Int = 1) {
+  pixel = pixel_of(tab, Vector { x, y })
+  tab.finger_move(canvas(), pixel.x, pixel.y, finger: finger)
+}
+
+pub fn colors_at(tab: BrowserTab, points: [Vector]) -> List<TestColor> {
+  box = tab.bounding_box(canvas())
+  points.map(point => {
+    pixel = Camera { width: box.width, height: box.height }.to_screen(point)
+    tab.color_at(canvas(), pixel.x, pixel.y)
+  })
+}
+
+// A ball's glow tints a ring that's near it, so this asks only that it be bluer than red.
+pub fn has_ring(tab: BrowserTab, center: Vector) -> Bool {
+  rim = List.filled_by(6, angle => Vector { x: F64(angle).cos(), y: F64(angle).sin() } * 10.0)
+  colors_at(tab, rim.map(offset => center + offset))
+    .any(color => color.a > 200 and color.b > color.r + 50)
+}

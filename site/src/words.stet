@@ -24,7 +24,7 @@ pub fn launch(ball: Aim) -> Text { "Tee {ball.tee}, {angle(ball.angle)}, {ball.s
 // What a caddie would say to do next, while the asteroids are still dark.
 pub fn advice(playing: Game, is_in_flight: Bool, is_aiming: Bool) -> Str {
   if is_aiming {
-    "Aiming is free, and hitting your ball costs one volley."
+    "Drag the machine, and press the range to point it. The blue line feels only your markers."
   } else if is_in_flight and playing.markers.is_empty() {
     "Follow one ball. It turns toward an asteroid, and is fastest where it's nearest."
   } else if is_in_flight {

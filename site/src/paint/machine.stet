@@ -1,15 +1,15 @@
 // The machine that hits the balls, on its rail behind the tee line.
 import browser
 import math { tau }
+import ../rules/aim { Aim, rail_x }
 import ../rules/flight { Shot }
 import ../rules/range
 import ../rules/vector { Vector }
 import ../rules/volley
 import ./brush { Brush, Ink }
 
-const rail_x = -38.0
-
-pub fn paint_machine(brush: Brush, shots: [Shot], time: F64, shows_flash: Bool) {
+// `aimed` is how the player has set it, which lasts until it has hit their ball.
+pub fn paint_machine(brush: Brush, shots: [Shot], aimed: Aim?, time: F64, shows_flash: Bool) {
   rail = [Vector { x: rail_x, y: 8.0 }, Vector { x: rail_x, y: F64(range.width) - 8.0 }]
   brush.line(rail, "#232a4d", width: brush.pixels(9.0))
   brush.line(rail, "#59649c", width: brush.pixels(5.0), dash: 2.0)
@@ -26,17 +26,26 @@ pub fn paint_machine(brush: Brush, shots: [Shot], time: F64, shows_flash: Bool) 
     }
   }
 
+  straightened = ((time - volley.launch_time(0)) / 30.0).clamp(0.0, 1.0)
+  turn = F64(aimed?.angle else 0).to_radians() * (1.0 - straightened)
   brush.around(
-    Vector { x: rail_x, y: volley.machine_at(shots, time) },
-    pen => paint_body(pen, kick),
+    Vector { x: rail_x, y: volley.machine_at(shots, time, stood_at: aimed?.tee) },
+    pen => paint_body(pen, kick, turn),
   )
 }
 
-fn paint_body(pen: CanvasRenderingContext2D, kick: F64) {
+fn paint_body(pen: CanvasRenderingContext2D, kick: F64, turn: F64) {
   recoil = kick * 8.0
   paint_block(pen, -12.0, 24.0, 58.0, "#39426f")
+
+  // The barrel swings about its muzzle, which stays on the tee.
+  pen.save()
+  pen.translate(-rail_x, 0)
+  pen.rotate(turn)
+  pen.translate(rail_x, 0)
   paint_block(pen, 4.0 - recoil, 30.0, 13.0, "#8d98c9")
   paint_block(pen, 29.0 - recoil, 7.0, 19.0, Ink.real.at(1.0))
+  pen.restore()
   paint_block(pen, -20.0, 36.0, 38.0, "#d5dbf5")
   paint_dot(pen, -2.0, 0.0, 13.5, "#151a38")
 

@@ -1,11 +1,12 @@
 // One whole frame of the picture.
-import ../rules/flight { Shot }
+import ../rules/aim { Aim }
+import ../rules/flight { Flight, Shot, fly }
 import ../rules/pairing { Pair }
 import ../rules/range { Mass }
 import ../rules/replay { Replay }
 import ./backdrop
 import ./balls
-import ./brush { Brush }
+import ./brush { Brush, Ink }
 import ./machine
 import ./markers
 import ./rocks
@@ -26,6 +27,24 @@ pub data Scene {
   time: F64,
   lighting: Lighting,
   shows_balls: Bool,
+  aimed: Aim? = none,
+  guide: Flight? = none,
+}
+
+// This is given no round, so it can't tell the player anything about one.
+pub fn while_aiming(ball: Aim, guess: [Mass]) -> Scene {
+  claim result.guide is some(guide) and identical(guide, fly(ball.shot(), guess))
+
+  Scene {
+    shots: [],
+    first_own: 0,
+    replays: [],
+    time: 0.0,
+    lighting: :dark(guess, none),
+    shows_balls: false,
+    aimed: ball,
+    guide: fly(ball.shot(), guess),
+  }
 }
 
 pub fn paint(brush: Brush, scene: Scene) {
@@ -55,18 +74,24 @@ pub fn paint(brush: Brush, scene: Scene) {
 
   backdrop.paint_stars(brush)
   backdrop.paint_fairway(brush)
-  machine.paint_machine(brush, scene.shots, scene.time, shows_flash: scene.shows_balls)
+  machine.paint_machine(brush, scene.shots, scene.aimed, scene.time, shows_flash: scene.shows_balls)
   match scene.lighting {
     :dark(guess, selected) => paint_dark(brush, scene, guess, selected)
     :lit(pairs, light, singled_out) => paint_lit(brush, scene, pairs, light, singled_out)
   }
 
-  if scene.shows_balls { balls.paint_balls(brush, scene.replays, scene.first_own, scene.time) }
+  if scene.shows_balls {
+    balls.paint_balls(brush, scene.replays, scene.first_own, scene.time)
+  }
 }
 
 fn paint_dark(brush: Brush, scene: Scene, guess: [Mass], selected: Int?) {
   backdrop.paint_grid(brush, guess)
   markers.paint_markers(brush, guess, selected)
+  if scene.guide is some(guide) {
+    brush.line(guide.points, Ink.guess.at(1.0), width: 2.0, dash: 6.0)
+  }
+
   if scene.shows_balls and not guess.is_empty() {
     balls.paint_ghosts(brush, scene.replays, scene.time)
   }

@@ -25,3 +25,19 @@ test "own balls end where the owner worked out that they do" {
   expect ends_near(300, 0, 200, course.round_at(42, 1).asteroids, 900.0, 300.0)
   expect ends_near(50, -30, 300, course.round_at(42, 1).asteroids, 87.0, 0.0)
 }
+
+test "a press on the range gives the allowed angle that points nearest to it" (
+  aimed: Aim,
+  x: range.Along,
+  y: range.Across,
+) {
+  point = Vector { x: F64(x), y: F64(y) }
+  expect aimed.hold_at(point, 60.0) == some(:turning)
+  turned = aimed.dragged_to(:turning, point)
+  expect turned.tee == aimed.tee and turned.speed == aimed.speed
+  toward = point - Vector { y: F64(aimed.tee) }
+  for angle in -30..=30 {
+    other = Aim { ..aimed, angle }
+    expect turned.shot().velocity.dot(toward) >= other.shot().velocity.dot(toward) - 1e-6
+  }
+}

@@ -54,10 +54,11 @@ pub fn brightness(flight: Flight, age: F64) -> F64 {
   (1.0 - (age - F64(flight.last_tick())) / fading_ticks).clamp(0.0, 1.0)
 }
 
-// How far across the range the machine is. It starts and ends in the middle of its rail.
-pub fn machine_at(shots: [Shot], time: F64) -> F64 {
+// How far across the range the machine is. It ends in the middle of its rail, and starts there too
+// unless the player has stood it somewhere else.
+pub fn machine_at(shots: [Shot], time: F64, stood_at: Int? = none) -> F64 {
   home = F64(range.width) / 2.0
-  stops = [home] + shots.map(shot => F64(shot.tee)) + [home]
+  stops = [stood_at.map(tee => F64(tee)) else home] + shots.map(shot => F64(shot.tee)) + [home]
   leg = (time / launch_gap).floor().to_int_clamped(0, shots.size)
   waited = time - F64(leg) * launch_gap - (launch_gap - sliding_ticks) / 2.0
   share = (waited / sliding_ticks).clamp(0.0, 1.0)

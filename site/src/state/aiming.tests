@@ -1,8 +1,8 @@
 import json
 import test_tabs { BrowserTab, css, open_tab, wait }
 import ../helpers {
-  after_a_volley, aim_at, game_after, is_aiming, is_gold, is_violet, marker_cards, own_ball_list,
-  resume, saved_game, shown_aim, whole_volley,
+  after_a_volley, aim_at, click_range, game_after, is_aiming, is_gold, is_violet, marker_cards,
+  own_ball_list, point_at, resume, saved_game, shown_aim, slide, touch, whole_volley,
 }
 import ../rules/course
 import ../rules/flight { fly }
@@ -171,4 +171,68 @@ test "if two tabs hit at the same moment, the ball whose save is lost never flie
   expect is_flying(tab)
   tab.store(:local, "game", json.encode(after_a_volley([], [wide])))
   expect not is_flying(tab) and own_ball_list(tab) == ["5 Tee 50, 30° left, 300 yd/s"]
+}
+
+test "a press on the range points the machine, and a drag on the machine moves its tee" {
+  set_time_limit(120s)
+  playing = after_a_volley([marker_a], [])
+  tab = resume(playing)
+  (width, height) = each((1280, 800), (390, 700))
+  tab.resize(width, height)
+  tab.click("Aim my own ball")
+  expect shown_aim(tab) == ["300 yd", "straight", "200 yd/s"]
+  for (x, y, angle) in [
+    (500.0, 400.0, "11° right"),
+    (100.0, 50.0, "30° left"),
+    (-38.0, 550.0, "30° left"),
+    (450.0, 300.0, "straight"),
+  ] {
+    click_range(tab, x, y)
+    expect shown_aim(tab) == ["300 yd", angle, "200 yd/s"]
+  }
+
+  point_at(tab, -38.0, 310.0)
+  tab.pointer_down()
+  expect shown_aim(tab)[0] == "300 yd"
+  point_at(tab, 200.0, -10.0)
+  tab.pointer_up()
+  point_at(tab, 200.0, 400.0)
+  expect shown_aim(tab) == ["50 yd", "straight", "200 yd/s"] and saved_game(tab) == playing
+}
+
+test "a finger aims too, a second one is ignored, and an interrupted touch puts the aim back" {
+  set_time_limit(120s)
+  tab = resume(after_a_volley([], []))
+  tab.press("b")
+  touch(tab, -38.0, 300.0)
+  slide(tab, -38.0, 400.0)
+  tab.finger_up()
+  touch(tab, 500.0, 400.0)
+  touch(tab, 200.0, 100.0, finger: 2)
+  slide(tab, 500.0, 300.0)
+  slide(tab, 100.0, 100.0, finger: 2)
+  tab.finger_up(finger: 2)
+  expect shown_aim(tab) == ["400 yd", "11° left", "200 yd/s"]
+  tab.cancel_touch()
+  expect shown_aim(tab) == ["400 yd", "straight", "200 yd/s"]
+}
+
+test "a drag ends when aiming starts or stops" {
+  set_time_limit(120s)
+  tab = resume(after_a_volley([marker_a], []))
+  point_at(tab, 450.0, 300.0)
+  tab.pointer_down()
+  point_at(tab, 600.0, 300.0)
+  tab.press("b")
+  point_at(tab, 500.0, 100.0)
+  tab.pointer_up()
+  expect shown_aim(tab)[1] == "straight"
+  point_at(tab, 500.0, 400.0)
+  tab.pointer_down()
+  tab.press("escape")
+  point_at(tab, 500.0, 100.0)
+  tab.pointer_up()
+  expect marker_cards(tab) == ["A 600 yd out, center 50 Mt"]
+  tab.press("b")
+  expect shown_aim(tab)[1] == "11° right"
 }

@@ -20,7 +20,9 @@ pub view Guessing() {
     <h2>"Find {asteroid_count(@hole).with_noun("dark asteroid", "dark asteroids")}"</h2>
   </hgroup>
   <Volleys/>
-  <p class="advice" role="status">{words.advice(session.current, playback.is_running, aiming.is_active)}</p>
+  <p class="advice" role="status">
+    {words.advice(session.current, playback.is_running, aiming.is_active)}
+  </p>
   if aiming.is_active { <AimControls/> } else { <Guess/> }
   <OwnBalls/>
 }

@@ -1,24 +1,14 @@
 import json
-import test_tabs { BrowserTab, css, wait }
+import test_tabs { css, wait }
 import ../helpers {
-  canvas, click_range, color_on_range, game_after, is_blue, marker_cards, pixel_of, point_at,
-  resume, whole_volley,
+  canvas, click_range, color_on_range, game_after, is_blue, marker_cards, point_at, resume, slide,
+  touch, whole_volley,
 }
 import ../rules/flight { fly }
 import ../rules/game { Game }
 import ../rules/vector { Vector }
 
 with test_tabs
-
-fn touch(tab: BrowserTab, x: F64, y: F64, finger: Int = 1) {
-  pixel = pixel_of(tab, Vector { x, y })
-  tab.finger_down(canvas(), pixel.x, pixel.y, finger: finger)
-}
-
-fn slide(tab: BrowserTab, x: F64, y: F64, finger: Int = 1) {
-  pixel = pixel_of(tab, Vector { x, y })
-  tab.finger_move(canvas(), pixel.x, pixel.y, finger: finger)
-}
 
 test "a marker is placed by a click, moved by a drag, and sized by its knob or its slider" {
   tab = resume(Game(42))

@@ -9,6 +9,7 @@ import ../rules/grip
 import ../rules/pairing { best_pairs }
 import ../rules/replay { replay_all }
 import ../rules/vector { Vector }
+import ../state/aiming
 import ../state/answer
 import ../state/guess
 import ../state/playback
@@ -26,11 +27,32 @@ data Frame { camera: Camera, density: F64, scene: Scene }
 pub var camera = Camera { width: 0.0, height: 0.0 }
 
 pub view Stage() {
-  var is_over_marker = false
+  var is_over_handle = false
+
+  fn press(event: PointerEvent) {
+    guess.press(event.id, point_of(event), leeway_of(event))
+    aiming.press(event.id, point_of(event), leeway_of(event))
+  }
 
   fn follow(event: PointerEvent) {
-    guess.drag_to(event.id, point_of(event))
-    @is_over_marker = grip.grip_at(guess.markers, point_of(event), leeway_of(event)) is not none
+    (point, leeway) = (point_of(event), leeway_of(event))
+    guess.drag_to(event.id, point)
+    aiming.drag_to(event.id, point)
+    @is_over_handle = if aiming.is_active {
+      aiming.current.hold_at(point, leeway) is some(:sliding(_))
+    } else {
+      grip.grip_at(guess.markers, point, leeway) is not none
+    }
+  }
+
+  fn release(event: PointerEvent) {
+    guess.release(event.id)
+    aiming.release(event.id)
+  }
+
+  fn interrupt(event: PointerEvent) {
+    guess.interrupt(event.id)
+    aiming.interrupt(event.id)
   }
 
   <div class="stage">
@@ -39,13 +61,11 @@ pub view Stage() {
       role="img"
       aria-label="The driving range"
       class.editable={session.is_guessing}
-      class.grabbable={@is_over_marker}
-      on.pointerdown={
-        if event.button == 0 { guess.press(event.id, point_of(event), leeway_of(event)) }
-      }
+      class.grabbable={@is_over_handle}
+      on.pointerdown={if event.button == 0 { press(event) }}
       on.pointermove={follow(event)}
-      on.pointerup={guess.release(event.id)}
-      on.pointercancel={guess.interrupt(event.id)}
+      on.pointerup={release(event)}
+      on.pointercancel={interrupt(event)}
       on.mount={await animate(element)}
     ></canvas>
   </div>
@@ -101,6 +121,13 @@ fn current_scene() -> Scene {
     (result.lighting is :lit(_, _, _)) == session.current.is_locked()
   }
 
+  // What's painted while aiming depends on the aim and the markers, and on nothing else.
+  claim if session.has_begun and aiming.is_active {
+    identical(result, scene.while_aiming(aiming.current, guess.markers))
+  } else {
+    result.guide is none
+  }
+
   // The balls are those of the saved game's own hole, and the lights show all of its asteroids.
   spec in_play = course.round_at(session.current.course, session.current.hole)
   claim if session.has_begun {
@@ -112,7 +139,7 @@ fn current_scene() -> Scene {
     identical(result.shots, in_play.shots + session.current.own_balls.map(ball => ball.shot()))
   }
 
-  claim if session.is_guessing and playback.paid_for is some(lineup) {
+  claim if session.is_guessing and not aiming.is_active and playback.paid_for is some(lineup) {
     identical(result.shots, lineup.shots(in_play.shots))
   }
 
@@ -129,9 +156,11 @@ fn current_scene() -> Scene {
 
   // A volley in the dark can't be studied while it stands still. Nothing else hides the balls.
   claim result.shows_balls
-    == (not session.is_guessing or (playback.is_running and sheets.shown is none))
+    == (not session.is_guessing
+      or (playback.is_running and sheets.shown is none and not aiming.is_active))
 
   if not session.has_begun { return demo.scene_at(welcome.time) }
+  if aiming.is_active { return scene.while_aiming(aiming.current, guess.markers) }
   lighting: Lighting = if session.current.is_locked() {
     :lit(answer.pairs, answer.light, answer.singled_out)
   } else {
@@ -145,5 +174,6 @@ fn current_scene() -> Scene {
     time: playback.time,
     lighting,
     shows_balls: session.current.is_locked() or playback.is_flying,
+    aimed: playback.lone_ball,
   }
 }

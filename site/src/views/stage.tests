@@ -1,6 +1,6 @@
 import test_tabs { BrowserTab, TestColor, wait }
 import ../helpers {
-  canvas, color_on_range, game_after, guessed, is_blue, is_gold, is_pink, resume, whole_volley,
+  canvas, color_on_range, colors_at, game_after, guessed, has_ring, is_blue, is_gold, is_pink, resume, whole_volley,
 }
 import ../rules/flight { fly }
 import ../rules/game { Game }
@@ -41,14 +41,6 @@ fn telltale_points(markers: [Mass]) -> List<Vector> {
   }
 
   points
-}
-
-fn colors_at(tab: BrowserTab, points: [Vector]) -> List<TestColor> {
-  box = tab.bounding_box(canvas())
-  points.map(point => {
-    pixel = Camera { width: box.width, height: box.height }.to_screen(point)
-    tab.color_at(canvas(), pixel.x, pixel.y)
-  })
 }
 
 // How another course's seventh hole looks with these markers, which is what giving nothing away is.
@@ -118,13 +110,6 @@ fn in_the_air(tick: Int) -> List<(Vector, Vector)> {
   }
 
   found
-}
-
-// A ball's glow tints a ring that's near it, so this asks only that it be bluer than red.
-fn has_ring(tab: BrowserTab, center: Vector) -> Bool {
-  rim = List.filled_by(6, angle => Vector { x: F64(angle).cos(), y: F64(angle).sin() } * 10.0)
-  colors_at(tab, rim.map(offset => center + offset))
-    .any(color => color.a > 200 and color.b > color.r + 50)
 }
 
 fn shows_volley_at(tab: BrowserTab, tick: Int) -> Bool {
