@@ -5,6 +5,7 @@ import widgets/toasts
 import widgets/tooltips
 import ./paint/balls
 import ./paint/lettering { CanvasLettering, Lettering }
+import ./paint/numbers
 import ./paint/rocks
 import ./paint/scene
 import ./paint/trails
@@ -28,6 +29,7 @@ import ./views/stage { Stage }
 claim never uses balls.paint_balls except [scene.paint]
 claim never uses balls.paint_ghosts except [scene.paint]
 claim never uses trails.paint_trails except [scene.paint]
+claim never uses numbers.paint_numbers except [scene.paint]
 claim never uses rocks.paint_rock except [scene.paint]
 claim never uses scene.paint except [stage.animate]
 

@@ -16,8 +16,12 @@ pub fn canvas() -> Text { css("#range") }
 
 // Opens the page with this game saved, at ten frames a second so that volleys are quick to test.
 pub fn resume(saved: Game) -> BrowserTab {
+  resume_text(json.encode(saved))
+}
+
+fn resume_text(saved: Str) -> BrowserTab {
   tab = open_blank_tab()
-  tab.store(:local, "game", json.encode(saved))
+  tab.store(:local, "game", saved)
   tab.visit("/")
   tab.set_frame_rate(10)
   wait(200ms)
@@ -143,4 +147,12 @@ pub fn has_ring(tab: BrowserTab, center: Vector) -> Bool {
   rim = List.filled_by(6, angle => Vector { x: F64(angle).cos(), y: F64(angle).sin() } * 10.0)
   colors_at(tab, rim.map(offset => center + offset))
     .any(color => color.a > 200 and color.b > color.r + 50)
+}
+
+// Opens a game just as it was saved before there were own balls.
+pub fn old_seventh_hole() -> BrowserTab {
+  resume_text(
+    `{"course":42,"hole":7,"card":[96,3,70,69,49,3],"markers":[{"x":690,"y":270,"weight":70},`
+      + `{"x":540,"y":150,"weight":50},{"x":280,"y":250,"weight":60}],"volleys_used":1}`
+  )
 }

@@ -52,8 +52,11 @@ fn paint_yardage(brush: Brush, yards: Int) {
   brush.line([Vector { x }, Vector { x, y: -26.0 }], Ink.white.at(0.55), width: 1.2)
   flag = [Vector { x, y: -26.0 }, Vector { x: x + 15.0, y: -20.5 }, Vector { x, y: -15.0 }]
   brush.polygon(flag, if yards % 200 == 0 { Ink.turf.at(0.8) } else { Ink.white.at(0.7) })
-  sign = Vector { x, y: width + brush.label_gap() * 0.7 + 4.0 }
-  brush.label(sign, "{yards}", :turf, 0.75, size: 10)
+  brush.label(sign_spot(brush, yards), "{yards}", :turf, 0.75, size: 10)
+}
+
+pub fn sign_spot(brush: Brush, yards: Int) -> Vector {
+  Vector { x: F64(yards), y: width + brush.label_gap() * 0.7 + 4.0 }
 }
 
 fn outline(from: F64, to: F64) -> [Vector; 5] {

@@ -1,5 +1,9 @@
 import test_tabs { BrowserTab, css, wait }
-import ../helpers { canvas, game_after, guessed, point_at, resume, whole_volley }
+import ../helpers {
+  after_a_volley, aim_at, canvas, game_after, guessed, is_pink, longest_volley, old_seventh_hole,
+  own_ball_list, point_at, resume, saved_game, whole_volley,
+}
+import ../rules/aim { Aim }
 import ../rules/course
 import ../rules/grip
 import ../rules/range { Mass }
@@ -83,7 +87,7 @@ test "every word on the range is true of what it labels, in the dark and in the 
     expect words_by(words, 264, 265, reach: 80.0) == ["55 Mt"]
     tees = [88, 161, 250, 358, 409, 512].map(across => words_by(words, 0, across))
     expect tees == [["1"], ["2"], ["3"], ["4"], ["5"], ["6"]]
-    expect words.size == 8 + 3 + 3 + 6
+    expect words.size == 8 + 3 + 3 + 6 + 5
   }
 }
 
@@ -128,5 +132,77 @@ test "in the light, the letters, weights and shots' numbers match the panel's" {
     expect tab.texts(css(".shots button")).has("{number} {outcome}")
   }
 
-  expect words.size == 8 + 2 * playing.markers.size + round.shots.size
+  dots = tab.count(css(".shots .parted"))
+  expect words.size == 8 + 2 * playing.markers.size + round.shots.size + dots
+}
+
+fn numbers_in(words: [Word]) -> List<Word> {
+  words.filter(word => (word.text.to_int() else 100) < 100)
+}
+
+test "a pink dot has its shot's number, from the moment that it appears" {
+  set_time_limit(120s)
+  ball = Aim { tee: 150, angle: 0, speed: 150 }
+  var playing = after_a_volley([Mass { x: 647, y: 150, weight: 49 }], [ball], on_course: 5942)
+  expect playing.lock_in()
+  tab = resume(playing)
+  out_on_the_range = numbers_in(read_range(tab, (1200, 800))).filter(word => word.at.x > 60.0)
+  expect out_on_the_range.map(word => word.text) == ["5"]
+  expect out_on_the_range[0].at.distance_to(Vector { x: 613.0, y: 145.0 }) < 35.0
+  tab.type("Replay position", "50")
+  expect numbers_in(read_range(tab, (1280, 800))).map(word => word.text)
+    == ["1", "2", "3", "4", "5"]
+}
+
+test "an older game takes four own balls, and then no number in its replay overlaps another" {
+  set_time_limit(240s)
+  tab = old_seventh_hole()
+  tab.set_frame_rate(5)
+  expect tab.is_visible("4 volleys left") and own_ball_list(tab) == []
+  expect tab.count(css(".strip .played")) == 6 and tab.count(css(".markers .weight")) == 3
+  own_balls = [
+    Aim { tee: 88, angle: 0, speed: 200 },
+    Aim { tee: 88, angle: 10, speed: 200 },
+    Aim { tee: 550, angle: 30, speed: 300 },
+    Aim { tee: 400, angle: 0, speed: 120 },
+  ]
+  for ball in own_balls {
+    aim_at(tab, ball)
+    tab.click("Hit my ball")
+    wait(9s)
+  }
+
+  tab.click("Lock in my guess")
+  expect tab.is_visible("75 of 100 points")
+    and own_ball_list(tab)[3] == "10 Tee 400, straight, 120 yd/s"
+  expect tab.texts(css(".shots button")) == [
+    "1 Parts at 662 yd", "2 Parts at 357 yd", "3 Parts at 438 yd", "4 Parts at 359 yd",
+    "5 Parts at 522 yd", "6 Stays together", "7 Yours Parts at 488 yd", "8 Yours Parts at 406 yd",
+    "9 Yours Stays together", "10 Yours Parts at 310 yd",
+  ]
+  wait(longest_volley)
+  round = course.round_at(42, 7)
+  shots = round.shots + own_balls.map(ball => ball.shot())
+  replays = replay_all(shots, round.asteroids, saved_game(tab).markers)
+  for screen in [(390, 700), (1280, 800)] {
+    numbers = numbers_in(read_range(tab, screen))
+    box = tab.bounding_box(canvas())
+    fitted = Camera { width: box.width, height: box.height }
+    expect numbers.size == 18
+    for index, number in numbers {
+      at = fitted.to_screen(number.at)
+      expect 9.9 < at.x < box.width - 9.9 and 9.9 < at.y < box.height - 9.9
+      expect numbers[..index].all(other => fitted.to_screen(other.at).distance_to(at) > 19.9)
+    }
+
+    // Each shot's tee and dot have its own number close by.
+    for index, flights in replays {
+      its_own = numbers.filter(number => number.text == "{index + 1}")
+      for tick in [some(0), flights.parting].filter_map(tick => tick) {
+        point = flights.real.at(tick)
+        expect its_own.any(number => number.at.distance_to(point) * fitted.scale() < 40.0)
+        expect tick == 0 or is_pink(tab, point)
+      }
+    }
+  }
 }

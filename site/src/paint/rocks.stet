@@ -51,12 +51,16 @@ fn paint_crater(pen: CanvasRenderingContext2D, radius: F64, number: F64, edit rn
   pen.fill()
 }
 
-// Joins a marker to the asteroid that it was paired with, and gives that one's weight on the side
-// that's away from the marker.
+// Joins a marker to the asteroid that it was paired with, and gives that one's weight.
 pub fn paint_pairing(brush: Brush, pair: Pair, light: F64) {
   (rock, marker) = (pair.asteroid, pair.marker)
   brush.line([marker.center(), rock.center()], Ink.white.at(0.7 * light), width: 1.5, dash: 3.0)
-  side = if marker.y > rock.y { -1.0 } else { 1.0 }
-  beside = rock.center() + Vector { y: side * (rock.radius() + brush.label_gap()) }
-  brush.label(beside, "{rock.weight} Mt", :real, light)
+  brush.label(weight_spot(brush, pair), "{rock.weight} Mt", :real, light)
+}
+
+// An asteroid's weight stands on the side that's away from its marker.
+pub fn weight_spot(brush: Brush, pair: Pair) -> Vector {
+  rock = pair.asteroid
+  side = if pair.marker.y > rock.y { -1.0 } else { 1.0 }
+  rock.center() + Vector { y: side * (rock.radius() + brush.label_gap()) }
 }

@@ -4,12 +4,15 @@ import ../rules/flight { Flight, Shot, fly }
 import ../rules/pairing { Pair }
 import ../rules/range { Mass }
 import ../rules/replay { Replay }
+import ../rules/vector { Vector }
 import ./backdrop
 import ./balls
 import ./brush { Brush, Ink }
 import ./machine
 import ./markers
+import ./numbers
 import ./rocks
+import ./spacing { Obstacle }
 import ./trails
 
 // While the range is dark, a scene has no asteroids in it, so nothing that's painted can give one
@@ -51,6 +54,7 @@ pub fn paint(brush: Brush, scene: Scene) {
   // In the dark, no trail is painted and no rock.
   claim if scene.lighting is :dark(_, _) {
     trails.paint_trails never called
+      and numbers.paint_numbers never called
       and rocks.paint_rock never called
       and rocks.paint_pairing never called
   }
@@ -106,7 +110,20 @@ fn paint_lit(brush: Brush, scene: Scene, pairs: [Pair], light: F64, singled_out:
     markers.paint_marker(brush, index, pair.marker)
   }
 
+  words = other_words(brush, pairs)
+  numbers.paint_numbers(brush, scene.replays, scene.first_own, scene.time, singled_out, words)
   if scene.shows_balls { balls.paint_ghosts(brush, scene.replays, scene.time) }
+}
+
+// The signs, letters and weights, with about the pixels that they take up.
+fn other_words(brush: Brush, pairs: [Pair]) -> List<Obstacle> {
+  signs = List.filled_by(8, index => (backdrop.sign_spot(brush, (index + 1) * 100), 22.0))
+  letters = pairs.map(pair => (pair.marker.center(), 12.0))
+  weights = pairs.map(pair => (rocks.weight_spot(brush, pair), 40.0))
+  (signs + letters + weights).map(((point, width)) => {
+    size = Vector { x: width, y: 12.0 }
+    Obstacle { center: brush.camera.place_words(point, size), size }
+  })
 }
 
 // As the lights come up, the dent in the grid slides from the marker to the asteroid.

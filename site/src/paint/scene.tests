@@ -5,7 +5,6 @@ import ../helpers {
   whole_volley,
 }
 import ../rules/course
-import ../rules/vector { Vector }
 import ../state/speaker { Note, Speaker }
 
 with test_tabs, Speaker = Listener {}

@@ -9,17 +9,20 @@ import ./brush { Brush, Ink, shot_ink }
 const rung_ticks = 6
 
 // If one shot is singled out, the others are dimmed.
+pub fn strength_of(index: Int, singled_out: Int?) -> F64 {
+  if singled_out is none or singled_out == index { 1.0 } else { 0.15 }
+}
+
 pub fn paint_trails(brush: Brush, replays: [Replay], first_own: Int, time: F64, singled_out: Int?) {
   for index, replay in replays {
     age = time - volley.launch_time(index)
     if age < 0.0 { continue }
-    strength = if singled_out is none or singled_out == index { 1.0 } else { 0.15 }
+    strength = strength_of(index, singled_out)
     ink = shot_ink(index, first_own)
     paint_rungs(brush, replay, age, strength)
     brush.line(flown(replay.real, age), ink.at(0.9 * strength), width: 2.5)
     brush.line(flown(replay.guessed, age), Ink.guess.at(strength), width: 2.0, dash: 6.0)
     paint_parting(brush, replay, age, strength)
-    paint_tee(brush, replay.real.at(0), index, ink, strength)
   }
 }
 
@@ -45,10 +48,4 @@ fn paint_parting(brush: Brush, replay: Replay, age: F64, strength: F64) {
   brush.ring(point, 6.0 + spread * 26.0, Ink.parting.at((1.0 - spread) * strength), width: 2.0)
   brush.glow(point, 20.0, :parting, 0.7 * strength)
   brush.disc(point, 5.0, Ink.parting.at(strength))
-}
-
-fn paint_tee(brush: Brush, tee: Vector, index: Int, ink: Ink, strength: F64) {
-  brush.disc(tee, 9.0, Ink.night.at(1.0))
-  brush.ring(tee, 9.0, ink.at(strength))
-  brush.label(tee, "{index + 1}", ink, strength, size: 11)
 }

@@ -1,6 +1,7 @@
 import test_tabs { BrowserTab, TestColor, wait }
 import ../helpers {
-  canvas, color_on_range, colors_at, game_after, guessed, has_ring, is_blue, is_gold, is_pink, resume, whole_volley,
+  canvas, color_on_range, colors_at, game_after, guessed, has_ring, is_blue, is_gold, is_pink,
+  resume, whole_volley,
 }
 import ../rules/flight { fly }
 import ../rules/game { Game }
