@@ -22,7 +22,11 @@ pub fn paint_trails(brush: Brush, replays: [Replay], first_own: Int, time: F64, 
     paint_rungs(brush, replay, age, strength)
     brush.line(flown(replay.real, age), ink.at(0.9 * strength), width: 2.5)
     brush.line(flown(replay.guessed, age), Ink.guess.at(strength), width: 2.0, dash: 6.0)
-    paint_parting(brush, replay, age, strength)
+  }
+
+  // The dots go on last, so that no later shot's trail hides one.
+  for index, replay in replays {
+    paint_parting(brush, replay, time - volley.launch_time(index), strength_of(index, singled_out))
   }
 }
 
