@@ -184,7 +184,7 @@ canvas.editable.grabbable:active { cursor: grabbing }
 .setting p { display: flex; grid-column: 1 / -1; justify-content: space-between; color: var(--dim); font-size: 0.875rem }
 .setting b { color: var(--foreground); font-variant-numeric: tabular-nums }
 .setting button { border: 1px solid var(--edge); background: var(--raised); touch-action: manipulation }
-.setting input { width: 100%; margin: 0; accent-color: var(--own) }
+.setting input { width: 100%; margin: 0 }
 
 .own-balls { margin: 0; padding: 0; color: var(--dim); font-size: 0.8rem; list-style: none }
 .own-balls li { margin: 0 }
@@ -229,6 +229,7 @@ canvas.editable.grabbable:active { cursor: grabbing }
 .shots .parted { color: #ff9cc6 }
 .shots b { margin-right: 0.2rem; color: var(--real) }
 .shots .own b { display: block; color: var(--own) }
+.panel:has(.shots .own) { gap: 0.75rem }
 .shots [aria-pressed="true"] { border-color: var(--real); background: var(--raised) }
 
 /* The scorecard */
@@ -281,9 +282,11 @@ dialog.notice:has(.grades) { width: min(40rem, 100vw - 1rem) }
 
 /* On a tall screen the panel goes below the range, and scrolls under it. */
 @media (max-aspect-ratio: 1), (max-width: 36rem) {
-  :root { --stage: min(140vw, 64svh); --panel-width: 0rem }
+  /* The header and the controls take 19rem, which the range gives up unless it's already small. */
+  :root { --stage: min(140vw, 64svh, max(100svh - 19rem, 22rem)); --panel-width: 0rem }
   .game { height: auto; min-height: 100dvh }
-  .game > header { flex-wrap: wrap; row-gap: 0.1rem; padding: 0.4rem 0.75rem; column-gap: 0.25rem }
+  .game > header { flex-wrap: wrap; row-gap: 0.1rem; padding: 0.15rem 0.75rem 0.25rem; column-gap: 0.25rem }
+  .tools button { height: 2rem; min-height: 0 }
   main { display: flex; flex-direction: column }
   .stage { position: sticky; top: 0; z-index: 1; height: var(--stage); border-bottom: 1px solid var(--edge) }
   .panel { flex: 1; gap: 0.75rem; padding: 0.75rem; overflow: visible; border: 0 }
@@ -292,7 +295,26 @@ dialog.notice:has(.grades) { width: min(40rem, 100vw - 1rem) }
   .advice { min-height: 2lh; font-size: 0.8rem }
   .strip { order: 1; flex-basis: 100%; justify-content: space-between; gap: 0 }
   .strip .hole { width: 1.55rem; height: 1.55rem; font-size: 0.75rem }
-  .volleys { grid-template-columns: 1fr auto; gap: 0.75rem }
+
+  /* Each control gets one row, and what's only there to be read goes after them all. */
+  .panel:has(#task) { gap: 0.35rem; padding-top: 0.35rem }
+  #task { display: flex; align-items: baseline; justify-content: space-between }
+  #task h2 { font-size: 1rem; line-height: 1.3 }
+  #task ~ :is(.advice, .own-balls) { order: 1 }
+  .volleys { grid-template-columns: 1fr 1fr auto; gap: 0.35rem }
+  .volleys button, .lock { height: auto; min-height: 2.4rem; margin: 0; padding: 0 0.3rem; font-size: 0.875rem; line-height: 1.1; white-space: normal }
+  .volleys svg { display: none }
+  .volleys p { flex-wrap: wrap; place-content: center; gap: 0.2rem 0.3rem; width: 5.4rem; font-size: 0.8rem; white-space: nowrap }
+  .pip:last-of-type { margin: 0 }
+  .markers:not(.pairs), .aim { gap: 0.2rem }
+  .markers:not(.pairs) li { grid-template-columns: auto 4.6rem 1fr 3rem auto; gap: 0.3rem; min-height: 2.2rem; padding: 0 0 0 0.3rem }
+  .markers:not(.pairs) .letter { grid-row: auto; width: 1.6rem; height: 1.6rem }
+  .markers:not(.pairs) .place { font-size: 0.75rem; line-height: 1.15 }
+  .markers .icon { order: 1; min-height: 0; height: 2rem }
+  .unplaced button { min-height: 0 }
+  .setting { grid-template-columns: 4.2rem auto 1fr auto }
+  .setting p { flex-direction: column; grid-column: auto; line-height: 1.2 }
+  .setting button { width: 2.6rem; height: 2.4rem; min-height: 0 }
 
   /* Messages go below the header's two rows if there's room, and stop short of a dialog's Close. */
   .toasts { --toasts-inset: clamp(0.5rem, var(--stage) - 16rem, 5.25rem) auto auto 0.5rem }

@@ -1,9 +1,12 @@
 import json
-import test_tabs { BrowserTab, css, open_tab, wait }
-import ./helpers { game_after, guessed, is_gold, resume, whole_volley }
+import test_tabs { BoundingBox, BrowserTab, css, open_blank_tab, open_tab, wait }
+import ./helpers {
+  canvas, game_after, guessed, is_gold, open_old_seventh_hole, pixel_of, resume, whole_volley,
+}
 import ./rules/course { round_at }
 import ./rules/flight { fly }
 import ./rules/game { Game }
+import ./rules/vector { Vector }
 
 with test_tabs
 
@@ -66,6 +69,62 @@ test "every screen fits a small phone" {
   }
 
   expect not tab.overflows_horizontally(css("html, dialog"))
+}
+
+// The whole range is in view on a phone, and so are these, below it and clear of one another.
+fn expect_in_view(tab: BrowserTab, targets: [Text]) {
+  (near, far) = (pixel_of(tab, Vector {}), pixel_of(tab, Vector { x: 900.0 }))
+  expect near.y - far.y >= 340.0 and tab.bounding_box(css("h1")).y >= 0.0
+  var seen = List<BoundingBox>()
+  for target in [canvas()] + targets {
+    box = tab.bounding_box(target)
+    expect box.width > 20.0 and box.height > 10.0 and not seen.any(other => other.overlaps(box))
+    expect 0.0 <= box.x <= 390.0 - box.width and 0.0 <= box.y <= 700.0 - box.height
+    seen.push(box)
+  }
+}
+
+test "at 390 by 700, the range and the controls for guessing or aiming need no scrolling" {
+  set_time_limit(120s)
+  tab = open_blank_tab()
+  if each(false, true) { tab.add_touch_screen() }
+  open_old_seventh_hole(tab)
+  tab.resize(390, 700)
+  wait(200ms)
+  for letter in ["A", "B", "C"] {
+    expect tab.texts(css(".selected .letter")) == [letter]
+    expect_in_view(tab, [
+      "Hit the balls",
+      "Aim my own ball",
+      css(".volleys p"),
+      "Weight of marker {letter}",
+      "Lock in my guess",
+    ])
+
+    // The own balls that this hits mustn't push anything out of view.
+    tab.press("b")
+    expect_in_view(tab, [
+      "Hit my ball",
+      "Cancel",
+      css(".volleys p"),
+      "Tee",
+      "Angle",
+      "Speed",
+      "Slower",
+      "Faster",
+      css(".setting:last-child p"),
+    ])
+    for key in ["h", "s"] { tab.press(key) }
+    wait(9s)
+  }
+
+  for key in ["x", "x"] { tab.press(key) }
+  expect_in_view(tab, ["Weight of marker A", "Add marker B", "Add marker C", "Lock in my guess"])
+  tab.resize(320, 640)
+  for key in ["b", "escape"] {
+    tab.press(key)
+    expect not tab.overflows_horizontally(css("html, .volleys > *, .markers li, .setting"))
+  }
 }
 
 test "a replay doesn't run on into a hole that another tab has opened" {

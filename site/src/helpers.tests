@@ -16,16 +16,16 @@ pub fn canvas() -> Text { css("#range") }
 
 // Opens the page with this game saved, at ten frames a second so that volleys are quick to test.
 pub fn resume(saved: Game) -> BrowserTab {
-  resume_text(json.encode(saved))
+  tab = open_blank_tab()
+  open_saved(tab, json.encode(saved))
+  tab
 }
 
-fn resume_text(saved: Str) -> BrowserTab {
-  tab = open_blank_tab()
+fn open_saved(tab: BrowserTab, saved: Str) {
   tab.store(:local, "game", saved)
   tab.visit("/")
   tab.set_frame_rate(10)
   wait(200ms)
-  tab
 }
 
 pub fn pixel_of(tab: BrowserTab, point: Vector) -> Vector {
@@ -150,8 +150,9 @@ pub fn has_ring(tab: BrowserTab, center: Vector) -> Bool {
 }
 
 // Opens a game just as it was saved before there were own balls.
-pub fn old_seventh_hole() -> BrowserTab {
-  resume_text(
+pub fn open_old_seventh_hole(tab: BrowserTab) {
+  open_saved(
+    tab,
     `{"course":42,"hole":7,"card":[96,3,70,69,49,3],"markers":[{"x":690,"y":270,"weight":70},`
       + `{"x":540,"y":150,"weight":50},{"x":280,"y":250,"weight":60}],"volleys_used":1}`
   )

@@ -1,7 +1,7 @@
-import test_tabs { BrowserTab, css, wait }
+import test_tabs { BrowserTab, css, open_blank_tab, wait }
 import ../helpers {
-  after_a_volley, aim_at, canvas, game_after, guessed, is_pink, longest_volley, old_seventh_hole,
-  own_ball_list, point_at, resume, saved_game, whole_volley,
+  after_a_volley, aim_at, canvas, game_after, guessed, is_pink, longest_volley,
+  open_old_seventh_hole, own_ball_list, point_at, resume, saved_game, whole_volley,
 }
 import ../rules/aim { Aim }
 import ../rules/course
@@ -156,7 +156,8 @@ test "a pink dot has its shot's number, from the moment that it appears" {
 
 test "an older game takes four own balls, and then no number in its replay overlaps another" {
   set_time_limit(240s)
-  tab = old_seventh_hole()
+  tab = open_blank_tab()
+  open_old_seventh_hole(tab)
   tab.set_frame_rate(5)
   expect tab.is_visible("4 volleys left") and own_ball_list(tab) == []
   expect tab.count(css(".strip .played")) == 6 and tab.count(css(".markers .weight")) == 3

@@ -91,11 +91,11 @@ pub fn paint(brush: Brush, scene: Scene) {
 
 fn paint_dark(brush: Brush, scene: Scene, guess: [Mass], selected: Int?) {
   backdrop.paint_grid(brush, guess)
-  markers.paint_markers(brush, guess, selected)
   if scene.guide is some(guide) {
     brush.line(guide.points, Ink.guess.at(1.0), width: 2.0, dash: 6.0)
   }
 
+  markers.paint_markers(brush, guess, selected)
   if scene.shows_balls and not guess.is_empty() {
     balls.paint_ghosts(brush, scene.replays, scene.time)
   }

@@ -23,8 +23,12 @@ pub view Guessing() {
   <p class="advice" role="status">
     {words.advice(session.current, playback.is_running, aiming.is_active)}
   </p>
-  if aiming.is_active { <AimControls/> } else { <Guess/> }
-  <OwnBalls/>
+  if aiming.is_active {
+    <AimControls/>
+    <OwnBalls/>
+  } else {
+    <Guess/>
+  }
 }
 
 view Guess() {
@@ -37,6 +41,7 @@ view Guess() {
       }
     }
   </ul>
+  <OwnBalls/>
   <button
     class="lock onward"
     disabled={not session.current.can_lock_in()}
