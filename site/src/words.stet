@@ -30,11 +30,11 @@ pub fn advice(playing: Game, is_in_flight: Bool, is_aiming: Bool) -> Str {
   } else if is_in_flight {
     "The blue rings feel only your markers. Drag and size a marker until the rings stay on the balls."
   } else if playing.volleys_used == 0 {
-    "Hit the balls, and watch where they swerve. Every volley on a hole is the same."
+    "Hit the balls, and watch where they swerve. The machine repeats its shots in each volley."
   } else if playing.markers_left() > 0 {
     "Press the range where you think an asteroid is. Pull the marker's knob to set its weight."
   } else if playing.volleys_left() > 0 {
-    "Hit the balls again to try out your guess, or lock it in. Volleys cost no points."
+    "Hit the balls again, spend a volley on a ball of your own, or lock in. Volleys cost no points."
   } else {
     "That was the last volley. Make any last changes, and lock in your guess."
   }

@@ -9,12 +9,22 @@ pub view Help() {
   <Notice label="How to play" eyebrow="Find the Dark Asteroid" title="How to play">
     <p>
       "Each hole hides one, two or three asteroids, and every one of them bends at least one ball. "
-      "You get a few volleys to watch, which are all the same."
+      "You get a few volleys to watch, and the machine hits the same shots in each."
     </p>
     <p>
       "Press the range to put down a marker. Drag it to move it, and pull its knob to set its "
       "weight in megatons (Mt). A blue ring then flies with each ball, pulled by your markers in "
       "place of the asteroids. If your guess is right, the rings never leave the balls."
+    </p>
+    <h3>"A ball of your own"</h3>
+    <p>
+      "After a hole's first volley, you can aim a ball to test a hunch. Drag the machine to its tee, "
+      "press the range to point it, and set its speed. The dashed blue line shows where your markers "
+      "alone would take it."
+    </p>
+    <p>
+      "Aiming is free. Hitting your ball costs one volley and no points. It flies alone, as a violet "
+      "diamond, and then joins the machine's shots in that hole's later volleys and its replay."
     </p>
     <h3>"Scoring"</h3>
     <p>
@@ -32,5 +42,7 @@ pub view Help() {
     </ul>
     <h3>"Keys"</h3>
     <shortcuts.Sheet commands={keys.all}/>
+    <h3>"Keys while aiming"</h3>
+    <shortcuts.Sheet commands={keys.while_aiming}/>
   </Notice>
 }

@@ -1,6 +1,8 @@
 import json
 import test_tabs { css, wait }
-import ../helpers { game_after, marker_cards, point_at, resume, whole_volley }
+import ../helpers {
+  after_a_volley, game_after, is_aiming, marker_cards, point_at, resume, whole_volley,
+}
 import ../rules/game { Game }
 import ../rules/range { Mass }
 
@@ -79,6 +81,20 @@ test "the help gives the grades, and the keys do nothing behind it" {
   tab.press("h")
   tab.press("escape")
   expect tab.is_visible("3 volleys left") and tab.count(css("dialog")) == 0
+}
+
+test "the help explains own balls and their keys, and closing it doesn't cancel aiming" {
+  tab = resume(after_a_volley([], []))
+  for key in ["b", "?"] { tab.press(key) }
+  for said in ["costs one volley", "Aim my own ball", "Hit my ball", "Move the tee"] {
+    expect tab.has_text(css("dialog"), said)
+  }
+
+  for key in ["h", "escape"] { tab.press(key) }
+  expect is_aiming(tab) and tab.is_visible("2 volleys left")
+  expect tab.has_text(css(".advice"), "Drag the machine")
+  tab.press("escape")
+  expect not is_aiming(tab)
 }
 
 test "no key sets the balls off once the volleys have run out" {
