@@ -154,6 +154,6 @@ pub fn open_old_seventh_hole(tab: BrowserTab) {
   open_saved(
     tab,
     `{"course":42,"hole":7,"card":[96,3,70,69,49,3],"markers":[{"x":690,"y":270,"weight":70},`
-      + `{"x":540,"y":150,"weight":50},{"x":280,"y":250,"weight":60}],"volleys_used":1}`
+      + `{"x":540,"y":150,"weight":50},{"x":280,"y":250,"weight":60}],"volleys_used":1}`,
   )
 }

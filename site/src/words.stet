@@ -16,7 +16,13 @@ pub fn place(mass: Mass) -> Text {
 }
 
 pub fn angle(degrees: Int) -> Text {
-  if degrees == 0 { "straight" } else if degrees < 0 { "{-degrees}° left" } else { "{degrees}° right" }
+  if degrees == 0 {
+    "straight"
+  } else if degrees < 0 {
+    "{-degrees}° left"
+  } else {
+    "{degrees}° right"
+  }
 }
 
 pub fn launch(ball: Aim) -> Text { "Tee {ball.tee}, {angle(ball.angle)}, {ball.speed} yd/s" }

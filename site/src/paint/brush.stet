@@ -19,7 +19,9 @@ pub table Ink | rgb: Str {
 pub fn Ink.at(self, opacity: F64) -> Text { "rgb({@rgb} / {opacity.to_fixed(3)})" }
 
 // The color of the shot at `index`, if those from `first_own` on are the player's.
-pub fn shot_ink(index: Int, first_own: Int) -> Ink { if index < first_own { :real } else { :own } }
+pub fn shot_ink(index: Int, first_own: Int) -> Ink {
+  if index < first_own { :real } else { :own }
+}
 
 pub data Brush { pen: CanvasRenderingContext2D, camera: Camera }
 

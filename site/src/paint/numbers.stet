@@ -35,7 +35,13 @@ pub fn paint_numbers(
 
   for (badge, spot, ink, strength) in shown {
     brush.disc(spot, 9.0, Ink.night.at(if badge.is_tee { 1.0 } else { strength }))
-    brush.label(spot, "{badge.index + 1}", ink, strength, size: if badge.index < 9 { 11 } else { 10 })
+    brush.label(
+      spot,
+      "{badge.index + 1}",
+      ink,
+      strength,
+      size: if badge.index < 9 { 11 } else { 10 },
+    )
     brush.ring(spot, 9.0, ink.at(strength))
   }
 }

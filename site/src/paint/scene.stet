@@ -37,6 +37,7 @@ pub data Scene {
 // This is given no round, so it can't tell the player anything about one.
 pub fn while_aiming(ball: Aim, guess: [Mass]) -> Scene {
   claim result.guide is some(guide) and identical(guide, fly(ball.shot(), guess))
+  claim result.replays.is_empty() and result.lighting is :dark(_, _) and not result.shows_balls
 
   Scene {
     shots: [],

@@ -19,12 +19,17 @@ const turns: List<Int> = [
 // The center of each number, which is none only if the canvas is too small to hold it.
 pub fn spread(wishes: [Wish], obstacles: [Obstacle], camera: Camera) -> List<Vector?> {
   claim result.size == wishes.size
-  claim every later, found in result {
+  claim every found in result {
     if found is some(spot) {
-      is_whole(spot, camera)
-        and (every earlier in 0..later {
-          if result[earlier] is some(other) { are_apart(spot, other) }
-        })
+      10.0 <= spot.x <= camera.width - 10.0 and 10.0 <= spot.y <= camera.height - 10.0
+    }
+  }
+
+  claim every later in 0..result.size {
+    every earlier in 0..later {
+      if result[later] is some(spot) and result[earlier] is some(other) {
+        (spot.x - other.x).abs() >= 20.0 or (spot.y - other.y).abs() >= 20.0
+      }
     }
   }
 

@@ -236,3 +236,28 @@ test "a drag ends when aiming starts or stops" {
   tab.press("b")
   expect shown_aim(tab)[1] == "11° right"
 }
+
+test "with the storage full, an own ball still flies and costs its volley" {
+  set_time_limit(120s)
+  tab = resume(after_a_volley([], []))
+  tab.set_frame_rate(5)
+  tab.set_storage_full(true)
+  for left in ["1 volley left", "0 volleys left"] {
+    for key in ["b", "h"] { tab.press(key) }
+    wait(2s)
+    expect is_flying(tab) and tab.is_visible(left)
+    wait(7s)
+  }
+
+  expect own_ball_list(tab).size == 2
+}
+
+test "nothing breaks under random presses that start from aiming" {
+  set_time_limit(240s)
+  var playing = game_after(List.filled(6, 50))
+  expect playing.use_volley()
+  tab = resume(playing)
+  tab.set_frame_rate(2)
+  tab.press("b")
+  tab.run_random_steps(40)
+}

@@ -15,6 +15,7 @@ const longest_frame_ms = 200.0
 
 // A volley in the dark keeps the shots that it began with, even if another tab adds one.
 pub var paid_for: Lineup? = none
+
 live lineup: Lineup =
   (if session.is_guessing { @paid_for } else { none }) else :all(session.current.own_balls)
 

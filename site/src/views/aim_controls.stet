@@ -58,7 +58,9 @@ view Setting(
 ) {
   <div class="setting">
     <p>"{name} " <b>{shown}</b></p>
-    <button class="icon" aria-label={less} on.click={on.step(-1)}><Icon name={icons.minus}/></button>
+    <button class="icon" aria-label={less} on.click={on.step(-1)}>
+      <Icon name={icons.minus}/>
+    </button>
     <input
       type="range"
       aria-label={name}

@@ -130,16 +130,17 @@ fn current_scene() -> Scene {
 
   // The balls are those of the saved game's own hole, and the lights show all of its asteroids.
   spec in_play = course.round_at(session.current.course, session.current.hole)
-  claim if session.has_begun {
+  spec has_shots = session.has_begun and not aiming.is_active
+  claim if has_shots {
     identical(result.replays, replay_all(result.shots, in_play.asteroids, guess.markers))
   }
 
   // The replay has the machine's shots and then every own ball, and a volley has what was paid for.
-  claim if session.has_begun and session.current.is_locked() {
+  claim if has_shots and (session.current.is_locked() or playback.paid_for is none) {
     identical(result.shots, in_play.shots + session.current.own_balls.map(ball => ball.shot()))
   }
 
-  claim if session.is_guessing and not aiming.is_active and playback.paid_for is some(lineup) {
+  claim if has_shots and session.is_guessing and playback.paid_for is some(lineup) {
     identical(result.shots, lineup.shots(in_play.shots))
   }
 
