@@ -27,17 +27,18 @@ It's written in Stet, whose pages are experimental. It has only been tried in Ch
 
 ## A ball of your own
 
-- "Aim my own ball", or B, is offered once the hole's first volley has flown, while a volley is left,
-  nothing is flying and the guess isn't locked. Aiming and cancelling are free. Hitting the ball
-  spends one volley and no points, and ends aiming.
-- An aim is a tee from 50 to 550 yards across, an angle up to 30° left or right, and a speed from 120
-  to 300 yards a second. A hole starts at 300, straight and 200, and keeps the last aim until a reload.
+- "Aim my own ball", or B, is offered once the hole's first volley has flown, while a volley is
+  left, nothing is flying and the guess isn't locked. Aiming and cancelling are free. Hitting the
+  ball spends one volley and no points, and ends aiming.
+- An aim is a tee from 50 to 550 yards across, an angle up to 30° left or right, and a speed from
+  120 to 300 yards a second. A hole starts at 300, straight and 200, and keeps the last aim until a
+  reload.
 - While you aim, a dashed blue line shows the flight that your markers alone would give. Markers
   can't be changed, nor a volley hit, nor the guess locked. Aiming ends without a hit if another tab
   spends the last volley, locks in, or changes hole or course.
 - The ball flies alone, and is saved with its volley. It's then one of the hole's shots, numbered
-  after the machine's, and every later volley and the replay hit it too. A new hole has none, and nor
-  has a game that was saved before there were any.
+  after the machine's, and every later volley and the replay hit it too. A new hole has none, and
+  nor has a game that was saved before there were any.
 - In the replay, no shot's number overlaps another, at a tee or at a dot.
 - At 390 by 700, the whole range and the controls for guessing or aiming show without scrolling.
 
@@ -53,6 +54,25 @@ for the hole in play. It's also proved that the replay flies the guess that was 
 parting is the first moment at which the two are over 10 yards apart. That the function is gravity
 is only tested, tick by tick against Newton's law, and so is that a true guess stays with the real
 flights in whichever order its markers were placed.
+
+**Aiming tells you nothing about the asteroids.** It's proved that, while you aim, the painter is
+handed a dark scene with no shots, made from only your aim and your markers. It's proved too that
+its guide is that aim's whole flight through those markers, and that no other scene has a guide.
+That the canvas and the panel then look the same on two courses, that nothing sounds, and that your
+ball passes through a rock without a sign, are only tested.
+
+**Once hit, your ball never changes.** It's proved that no move on a hole changes or removes an own
+ball, and that the next hole has none. It's also proved that the replay flies the machine's shots
+and then each saved ball, and a volley just the shots on its receipt, through the asteroids and the
+markers alike. That a receipt lists the right balls, and that a launch has its aim's angle and
+speed, are only tested.
+
+**An own ball costs exactly one volley, and never the first.** It's proved that no move adds a ball
+without taking just one volley, and that a ball is accepted just when the game is still on the hole
+that it was aimed on, unlocked, with a volley used and one left. That aiming waits for the balls to
+land, and shuts out the other moves, is only tested. A browser can't lock its storage, so if two
+tabs hit within a few milliseconds, only one's ball is saved. The other is called off before it
+leaves the tee, and costs nothing. That's only tested too.
 
 **Markers are paired one to one with asteroids, in the way that best favors the player.** It's
 proved that each marker and each asteroid is used once, that no other pairing earns more points,
@@ -84,18 +104,22 @@ hole's asteroids, its shots and where they end. The tests compare 303 courses, b
 the JavaScript that players get, and slow/every_course.sh compares all 9,999 natively.
 
 **Balls leave no trails, and the asteroids are unseen until the lights come on.** It's proved that
-in a game the lights are on just when the guess is locked in, that the code that paints trails and
-rocks never runs in the dark, and that with the lights on it's called for every asteroid of the
-hole. What reaches the pixels is only tested, as is that no other code gives anything away. The
-tests sample the dark range along the flights and at the rocks, and expect it to look just like
-another course's, except in the glow of a ball. They then find each rock, trail, ring and parting of
-a hole with three asteroids.
+in a game the lights are on just when the guess is locked in, that the code that paints trails,
+rocks and shots' numbers never runs in the dark, and that with the lights on every asteroid of the
+hole is handed to it. What reaches the pixels is only tested, as is that no other code gives
+anything away. The tests sample the dark range along the flights and at the rocks, and expect it to
+look just like another course's, except in the glow of a ball. They then find each rock, trail, ring
+and parting of a hole with three asteroids.
 
 **Every word on the range is true of the thing that it labels.** Each yardage sign gives its own
 distance, each weight is that of the marker or asteroid beside it, and each marker's letter and
 shot's number match the panel's. This is only tested. The tests read every word of a frame and its
 position as they're handed to the canvas, in the dark and the light, with the range either way up.
 Other tests see that words stay inside the canvas's edges, and that a sign's ink gets there.
+
+**No shot's number overlaps another.** It's proved that the places found for them are squares of 20
+pixels that are whole on the canvas and clear of each other. That each number gets a place, on a
+canvas of at least 260 by 200, and is painted there, is only tested.
 
 **A guess is final.** It's proved that no move in a game changes a locked guess or a score that's on
 the card or gives back a volley, that a guess can be locked in just when it has a marker for each
@@ -108,11 +132,11 @@ nothing until the guess is locked in. That the receipt is given only when a voll
 saved game, and that a replay stops when the hole changes, are only tested.
 
 **A volley may be paused, but not studied.** The help and the scorecard pause it, and in the dark
-its balls, glows, rings and lines are hidden until it goes on. It also waits while its tab is hidden.
-It's proved that, until the guess is locked in, the code that paints balls and rings runs only while
-a volley is under way with neither dialog open, and that no pause or dialog stops it in the replay
-or the demo. That the canvas is then wiped of them and of the machine's flash, and that a volley
-goes on from just where it stopped, are only tested.
+its balls, glows, rings and lines are hidden until it goes on. It also waits while its tab is
+hidden. It's proved that, until the guess is locked in, the code that paints balls and rings runs
+only while a volley is under way with neither dialog open, and that no pause or dialog stops it in
+the replay or the demo. That the canvas is then wiped of them and of the machine's flash, and that a
+volley goes on from just where it stopped, are only tested.
 
 **A card isn't lost unless the player gives it up.** The compiler sees that a course is started only
 with consent. It's proved that consent comes only from a yes, unless the game is untouched, or is
@@ -139,15 +163,23 @@ dismissed. A new one replaces the last of its kind, so they don't pile up, and o
 about a refused copy stays until it's dismissed. This is only tested, on seven sizes of screen.
 
 **The rest of the page is only tested.** Page tests read back the scores and lists. They also try
-interrupted drags, double clicks, two tabs, reloads, full storage and a small phone, and that the
-keys can make any guess that the mouse can.
+interrupted drags, double clicks, two tabs, reloads, full storage and a small phone, that the
+controls fit at 390 by 700, and that the keys can make any guess or aim that the mouse can.
 
 ## Rules where the brief is silent
 
-- A ball never collides. Real shots are aimed to miss the rocks, and a guessed one passes through a
-  marker. A ball ends at the edge of the range, or after seven seconds.
+- A ball never collides. The machine's shots are aimed to miss the rocks, an own ball passes through
+  one, and a guessed one passes through a marker. A ball ends at the edge of the range, or after
+  seven seconds.
 - A marker that's added by a button or a key starts at least 75 yards from the others.
 - A reload doesn't give back a volley, even one that it cut short.
+- A volley keeps the shots that it began with, even if another tab hits an own ball meanwhile.
+- Own balls are violet diamonds, with violet trails. The − and + beside each of the aim's sliders
+  change it by one. While aiming, the arrows across the range move the tee, those along it set the
+  speed, and the comma and period turn the machine.
+- A shot's number that has no room on its tee stands near it, on a line that leads there.
+- On a phone, the advice and the list of own balls come after the controls, and may need a scroll.
+  The range gives up height to the controls, and lies on its side if that leaves it wider than tall.
 - Only the present game is saved. New course replaces a finished card that's in view without asking.
 - If a new player tees off in one tab, a link that's waiting on the first screen of another isn't
   followed until that tab is reloaded.
@@ -164,4 +196,4 @@ leave by the ports Speaker, Copier and Lettering, where tests can fake the brows
 The page uses Stet's look, icons, dialogs, toasts, tooltips, shortcuts and data table. It leaves out
 extra/gestures, which pans and zooms a whole picture, since the range stays still and a drag holds
 one marker. It leaves out extra/undo, since a guess is at most three markers that can be dragged
-back.
+back, and widgets/range_slider, which has two thumbs where a weight or an aim needs one.
