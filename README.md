@@ -7,7 +7,7 @@ the golf balls curve, and mark the position and weight of whatever bent them.
    hits the same shots in each.
 2. **Mark.** Press the range to put down a marker, drag it to move it, and pull its knob to set its
    weight. In any volleys that are left, a blue ring flies with each ball, pulled only by your
-   markers.
+   markers, and the panel then says how many rings stayed on.
 3. **Test a hunch.** After the first volley, you may spend any of the others on a ball of your own.
 4. **Lock in your guess.** The lights come on, and the shots are replayed through both arrangements,
    with a numbered pink dot where each pair of flights parts company.
@@ -41,6 +41,19 @@ It's written in Stet, whose pages are experimental. It has only been tried in Ch
   nor has a game that was saved before there were any.
 - In the replay, no shot's number overlaps another, at a tee or at a dot.
 - At 390 by 700, the whole range and the controls for guessing or aiming show without scrolling.
+
+## How many rings stayed on
+
+- Once a volley's last ball and ring have gone, the panel has a line such as "Rings that stayed on:
+  3 of 4", which a screen reader announces. It counts the balls that the volley hit, own balls
+  included, and those whose ring was never more than 10 yards away. With no marker there's no line.
+- The count is for the markers as they stand when the volley ends, over each ball's whole flight.
+  So if they were moved meanwhile, it's still what the replay would say of them. Moving or removing
+  them afterward doesn't change it.
+- The line stays until a volley or an own ball is hit, the guess is locked in, or the hole or course
+  changes, in any tab. A volley that's already flying when another tab hits still gets its line.
+- It's only in the tab that flew the volley, is hidden while you aim, and is dropped by a reload.
+- At 390 by 700 it shows without scrolling, with the whole range and the controls for guessing.
 
 ## The rules, and how they're kept
 
