@@ -57,4 +57,8 @@ fn are_apart(real: Flight, guessed: Flight, tick: Int) -> Bool {
 pub fn Replay.last_tick(self) -> Int { max(@real.last_tick(), @guessed.last_tick()) }
 
 // How many yards down the range the real ball is when the two part.
-pub fn Replay.parting_yards(self) -> Int? { @real.at(try @parting).x.round().to_int() }
+pub fn Replay.parting_yards(self) -> Int? {
+  claim (result is none) == (@parting is none)
+
+  @real.at(try @parting).x.round().to_int()
+}

@@ -1,0 +1,46 @@
+import ./aim { Aim }
+import ./course { CourseNumber, Hole, round_at }
+import ./flight { Shot, fly }
+import ./replay { replay_all }
+
+// The farthest that a ring gets from its ball, in yards. Whichever ends first waits where it is.
+fn widest_gap(shot: Shot, asteroids: [Mass], markers: [Mass]) -> F64 {
+  (balls, rings) = (fly(shot, asteroids).points, fly(shot, markers).points)
+  var widest = 0.0
+  for tick in 0..max(balls.size, rings.size) {
+    (ball, ring) = (balls[min(tick, balls.size - 1)], rings[min(tick, rings.size - 1)])
+    widest = max(widest, (ball.x - ring.x).hypot(ball.y - ring.y))
+  }
+
+  widest
+}
+
+fn count_on_first_hole(markers: [Mass]) -> RingCount? {
+  round = round_at(42, 1)
+  count_rings(replay_all(round.shots, round.asteroids, markers), markers)
+}
+
+test count_on_first_hole {
+  [Mass { x: 717, y: 300, weight: 68 }] => RingCount { stayed_on: 4, balls: 4 }
+  [Mass { x: 717, y: 300, weight: 74 }] => RingCount { stayed_on: 4, balls: 4 }
+  [Mass { x: 717, y: 300, weight: 75 }] => RingCount { stayed_on: 2, balls: 4 }
+  [Mass { x: 450, y: 300, weight: 50 }] => RingCount { stayed_on: 0, balls: 4 }
+  []                                    => none
+}
+
+// A guess has to be close for some rings to stay on and others not.
+type Miss = Int where -6 <= it <= 6
+
+test "a ring stays on just when it's never more than 10 yards from its ball" (
+  number: CourseNumber,
+  hole: Hole,
+  miss: Miss,
+  own_ball: Aim,
+) {
+  round = round_at(number, hole)
+  shots = round.shots + [own_ball.shot()]
+  markers = round.asteroids.map(rock => Mass { ..rock, x: rock.x + miss })
+  stayed_on = shots.count(shot => widest_gap(shot, round.asteroids, markers) <= 10.0)
+  expect count_rings(replay_all(shots, round.asteroids, markers), markers)
+    == RingCount { stayed_on, balls: round.shots.size + 1 }
+}
