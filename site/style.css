@@ -122,6 +122,8 @@ main { display: grid; grid-template: minmax(0, 1fr) / minmax(0, 1fr) var(--panel
 /* It has room for its longest text, so that the sliders below it never move. */
 .advice { display: flex; align-items: center; min-height: 3lh; color: #dde2fb }
 
+/* This keeps its row while it's empty, for the same reason. */
+.panel .rings { min-height: 1lh; margin-block: -0.4rem; color: var(--guess); font-weight: 600 }
 
 .volleys { display: grid; gap: 0.5rem }
 .volleys p { display: flex; align-items: center; gap: 0.4rem; color: var(--dim); font-size: 0.875rem }
@@ -300,7 +302,7 @@ dialog.notice:has(.grades) { width: min(40rem, 100vw - 1rem) }
   .panel:has(#task) { gap: 0.35rem; padding-top: 0.35rem }
   #task { display: flex; align-items: baseline; justify-content: space-between }
   #task h2 { font-size: 1rem; line-height: 1.3 }
-  #task ~ :is(.advice, .own-balls) { order: 1 }
+  #task ~ :is(.rings, .advice, .own-balls) { order: 1 }
   .volleys { grid-template-columns: 1fr 1fr auto; gap: 0.35rem }
   .volleys button, .lock { height: auto; min-height: 2.4rem; margin: 0; padding: 0 0.3rem; font-size: 0.875rem; line-height: 1.1; white-space: normal }
   .volleys svg { display: none }

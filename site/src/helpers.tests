@@ -109,6 +109,9 @@ pub fn after_a_volley(markers: [Mass], own_balls: [Aim], on_course: Int = 42) ->
 
 pub fn own_ball_list(tab: BrowserTab) -> List<Text> { tab.texts(css(".own-balls li")) }
 
+// The line about the last volley's rings, or "" if there's none.
+pub fn ring_line(tab: BrowserTab) -> Text { tab.texts(css(".rings")).join("") }
+
 pub fn shown_aim(tab: BrowserTab) -> List<Text> { tab.texts(css(".setting b")) }
 pub fn is_aiming(tab: BrowserTab) -> Bool { tab.is_visible("Hit my ball") }
 

@@ -4,6 +4,7 @@ import ./rules/course { hole_count }
 import ./rules/game { Game }
 import ./rules/pairing { Pair }
 import ./rules/range { Mass }
+import ./rules/rings { RingCount }
 import ./rules/scoring { Grade, Points, grade_of, total_to_par }
 
 pub fn letter(index: Int) -> Str { ["A", "B", "C"][index] }
@@ -26,6 +27,10 @@ pub fn angle(degrees: Int) -> Text {
 }
 
 pub fn launch(ball: Aim) -> Text { "Tee {ball.tee}, {angle(ball.angle)}, {ball.speed} yd/s" }
+
+pub fn rings(count: RingCount) -> Text {
+  "Rings that stayed on: {count.stayed_on} of {count.balls}"
+}
 
 // What a caddie would say to do next, while the asteroids are still dark.
 pub fn advice(playing: Game, is_in_flight: Bool, is_aiming: Bool) -> Str {

@@ -3,6 +3,7 @@ import tab
 import ../rules/flight { ticks_per_second }
 import ../rules/lineup { Lineup }
 import ../rules/replay { replay_all }
+import ../rules/rings { RingCount, count_rings }
 import ../rules/volley
 import ./guess
 import ./session { CountedVolley }
@@ -33,6 +34,9 @@ pub live percent = @time / @duration * 100.0
 
 // The balls wait while a dialog covers them.
 pub live is_flying = @is_running and sheets.shown is none
+
+// This is taken once, as a volley ends. If it followed the markers, it would test guesses for free.
+pub var ring_count: RingCount? = none
 
 pub fn hit(counted: CountedVolley) {
   @paid_for = counted.lineup
@@ -93,6 +97,13 @@ task stop_between_holes {
   finish()
 }
 
+// It's the saved game that's watched, since the next ball may be hit in another tab.
+task drop_ring_count {
+  restart on session.course_number, session.hole, session.current.volleys_used, session.is_guessing
+
+  @ring_count = none
+}
+
 // If two tabs save within a few milliseconds, one's save is lost. A ball that's lost in that way
 // hasn't been paid for, and is called off while the machine is still winding up.
 task call_off_unsaved_ball {
@@ -116,5 +127,11 @@ fn advance(ticks: F64) {
   later = @time + ticks
   if volley.has_launch(@replays, @time, later) { sounds.thwack() }
   if session.current.is_locked() and volley.has_parting(@replays, @time, later) { sounds.ping() }
-  if later >= @duration { finish() } else { @clock = later }
+  if later >= @duration { land() } else { @clock = later }
+}
+
+// The last ball and ring have gone.
+fn land() {
+  if session.is_guessing { @ring_count = count_rings(@replays, guess.markers) }
+  finish()
 }

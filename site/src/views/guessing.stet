@@ -20,6 +20,10 @@ pub view Guessing() {
     <h2>"Find {asteroid_count(@hole).with_noun("dark asteroid", "dark asteroids")}"</h2>
   </hgroup>
   <Volleys/>
+  // This is here even when it's empty, since a screen reader announces only a change to it.
+  <p class="rings" role="status">
+    if not aiming.is_active and playback.ring_count is some(count) { {words.rings(count)} }
+  </p>
   <p class="advice" role="status">
     {words.advice(session.current, playback.is_running, aiming.is_active)}
   </p>

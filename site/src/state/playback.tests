@@ -1,0 +1,128 @@
+import test_tabs { BrowserTab, css, wait }
+import ../helpers { aim_at, game_after, resume, ring_line, saved_game, whole_volley }
+import ../rules/aim { Aim }
+import ../rules/game { Game }
+import ../rules/range { Mass }
+
+with test_tabs
+
+// The first of these is just where the asteroid of course 42's first hole is.
+const exact = Mass { x: 717, y: 300, weight: 68 }
+const far_off = Mass { x: 450, y: 300, weight: 50 }
+
+fn with_marker(take playing: Game, marker: Mass) -> BrowserTab {
+  playing.put_marker(0, marker)
+  tab = resume(playing)
+  tab.set_frame_rate(5)
+  tab
+}
+
+fn watch_volley(tab: BrowserTab) {
+  tab.click("Hit the balls")
+  wait(whole_volley)
+}
+
+test "the count comes when the balls have gone, costs nothing, and stays until the next hit" {
+  set_time_limit(240s)
+  tab = with_marker(Game(42), exact)
+  for left in ["2 volleys left", "1 volley left"] {
+    tab.click("Hit the balls")
+    paid = saved_game(tab)
+    while tab.is_disabled("Hit the balls") {
+      expect ring_line(tab) == ""
+      wait(200ms)
+    }
+
+    expect ring_line(tab) == "Rings that stayed on: 4 of 4"
+    wait(1m)
+    expect tab.is_visible("Rings that stayed on: 4 of 4") and tab.is_visible(left)
+    expect saved_game(tab) == paid
+  }
+}
+
+test "a ring may stray up to 10 yards, and still have stayed on" {
+  set_time_limit(120s)
+  (marker, count) = each((Mass { ..exact, weight: 74 }, "4 of 4"), (far_off, "0 of 4"))
+  tab = with_marker(Game(42), marker)
+  watch_volley(tab)
+  expect ring_line(tab) == "Rings that stayed on: {count}"
+}
+
+test "the replay agrees with the count, and neither it nor the next hole has the line" {
+  set_time_limit(120s)
+  tab = with_marker(Game(42), Mass { ..exact, weight: 75 })
+  watch_volley(tab)
+  expect ring_line(tab) == "Rings that stayed on: 2 of 4"
+  tab.click("Lock in my guess")
+  expect tab.texts(css(".shots button"))
+    == ["1 Stays together", "2 Parts at 860 yd", "3 Parts at 882 yd", "4 Stays together"]
+  for pause in [0s, whole_volley] {
+    wait(pause)
+    expect not tab.has_text(css("body"), "Rings that stayed on")
+  }
+
+  tab.click("Next hole")
+  expect tab.is_visible("Hole 2 of 9") and ring_line(tab) == ""
+}
+
+test "with no marker there's no line, even if one is added afterward" {
+  set_time_limit(120s)
+  tab = resume(Game(42))
+  watch_volley(tab)
+  expect tab.is_enabled("Hit the balls") and ring_line(tab) == ""
+  tab.click("Add marker A")
+  expect ring_line(tab) == ""
+}
+
+test "one marker is enough on a hole with two asteroids" {
+  set_time_limit(120s)
+  tab = with_marker(game_after([50, 50]), far_off)
+  watch_volley(tab)
+  expect ring_line(tab) == "Rings that stayed on: 0 of 5"
+}
+
+test "an own ball is a volley of one, and is counted in the volleys after it" {
+  set_time_limit(120s)
+  tab = with_marker(Game(5942), Mass { x: 647, y: 150, weight: 49 })
+  watch_volley(tab)
+  expect ring_line(tab) == "Rings that stayed on: 4 of 4"
+  tab.press("b")
+  expect ring_line(tab) == ""
+  tab.press("escape")
+  expect ring_line(tab) == "Rings that stayed on: 4 of 4"
+  aim_at(tab, Aim { tee: 150, angle: 0, speed: 150 })
+  tab.click("Hit my ball")
+  expect ring_line(tab) == ""
+  wait(whole_volley)
+  expect ring_line(tab) == "Rings that stayed on: 0 of 1"
+  watch_volley(tab)
+  expect ring_line(tab) == "Rings that stayed on: 4 of 5" and tab.is_visible("0 volleys left")
+  tab.click("Lock in my guess")
+  expect tab.is_visible("66 of 100 points")
+  expect tab.count(css(".shots button"), showing: "Stays together") == 4
+}
+
+test "a pause only delays the count" {
+  set_time_limit(120s)
+  pause = each("Scorecard", "How to play", "hidden tab")
+  tab = with_marker(Game(42), exact)
+  tab.click("Hit the balls")
+  wait(2s)
+  if pause == "hidden tab" { tab.hide() } else { tab.click(pause) }
+  wait(20s)
+  expect ring_line(tab) == ""
+  if pause == "hidden tab" { tab.show() } else { tab.click("Close") }
+  wait(1s)
+  expect ring_line(tab) == ""
+  wait(whole_volley)
+  expect ring_line(tab) == "Rings that stayed on: 4 of 4"
+}
+
+test "the count goes into a status that's already there, for a screen reader to announce" {
+  set_time_limit(120s)
+  tab = with_marker(Game(42), exact)
+  status = css(".panel .rings[role=status]")
+  expect tab.count(status) == 1
+  watch_volley(tab)
+  expect tab.texts(status) == ["Rings that stayed on: 4 of 4"]
+}
