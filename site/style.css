@@ -298,18 +298,19 @@ dialog.notice:has(.grades) { width: min(40rem, 100vw - 1rem) }
   .strip { order: 1; flex-basis: 100%; justify-content: space-between; gap: 0 }
   .strip .hole { width: 1.55rem; height: 1.55rem; font-size: 0.75rem }
 
-  /* Each control gets one row, and what's only there to be read goes after them all. */
-  .panel:has(#task) { gap: 0.35rem; padding-top: 0.35rem }
+  /* Each control gets one row, as does the rings' count, and the rest that's read goes after them. */
+  .panel:has(#task) { gap: 0.2rem; padding-top: 0.2rem }
   #task { display: flex; align-items: baseline; justify-content: space-between }
-  #task h2 { font-size: 1rem; line-height: 1.3 }
-  #task ~ :is(.rings, .advice, .own-balls) { order: 1 }
+  #task h2 { font-size: 1rem; line-height: 1.2 }
+  #task ~ :is(.advice, .own-balls) { order: 1 }
+  .panel .rings { margin-block: -0.1rem; font-size: 0.8rem; line-height: 1rem }
   .volleys { grid-template-columns: 1fr 1fr auto; gap: 0.35rem }
   .volleys button, .lock { height: auto; min-height: 2.4rem; margin: 0; padding: 0 0.3rem; font-size: 0.875rem; line-height: 1.1; white-space: normal }
   .volleys svg { display: none }
   .volleys p { flex-wrap: wrap; place-content: center; gap: 0.2rem 0.3rem; width: 5.4rem; font-size: 0.8rem; white-space: nowrap }
   .pip:last-of-type { margin: 0 }
   .markers:not(.pairs), .aim { gap: 0.2rem }
-  .markers:not(.pairs) li { grid-template-columns: auto 4.6rem 1fr 3rem auto; gap: 0.3rem; min-height: 2.2rem; padding: 0 0 0 0.3rem }
+  .markers:not(.pairs) li { grid-template-columns: auto 4.6rem 1fr 3rem auto; gap: 0.3rem; min-height: 2.1rem; padding: 0 0 0 0.3rem }
   .markers:not(.pairs) .letter { grid-row: auto; width: 1.6rem; height: 1.6rem }
   .markers:not(.pairs) .place { font-size: 0.75rem; line-height: 1.15 }
   .markers .icon { order: 1; min-height: 0; height: 2rem }

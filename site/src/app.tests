@@ -127,6 +127,38 @@ test "at 390 by 700, the range and the controls for guessing or aiming need no s
   }
 }
 
+test "at 390 by 700, the count of rings is in view with the range and the controls" {
+  set_time_limit(120s)
+  tab = open_blank_tab()
+  if each(false, true) { tab.add_touch_screen() }
+  open_old_seventh_hole(tab)
+  tab.resize(390, 700)
+  tab.click("Hit the balls")
+  wait(whole_volley)
+  expect_in_view(tab, [
+    css(".rings", text: "Rings that stayed on: 1 of 6"),
+    "Hit the balls",
+    "Aim my own ball",
+    css(".volleys p"),
+    "Weight of marker A",
+    "Weight of marker C",
+    "Lock in my guess",
+  ])
+}
+
+test "the count of rings doesn't move a slider that may be held, or resize the range" {
+  set_time_limit(120s)
+  (width, height) = each((1280, 800), (390, 700), (320, 640))
+  tab = resume(guessed([], [(0, 0, 0)]))
+  tab.resize(width, height)
+  tab.click("Hit the balls")
+  targets: List<Text> = [canvas(), "Weight of marker A", "Lock in my guess"]
+  in_flight = targets.map(target => tab.bounding_box(target))
+  wait(whole_volley)
+  expect tab.is_visible("Rings that stayed on: 4 of 4")
+  expect targets.map(target => tab.bounding_box(target)) == in_flight
+}
+
 test "a replay doesn't run on into a hole that another tab has opened" {
   tab = resume(guessed([], [(0, 0, 0)]))
   tab.click("Lock in my guess")

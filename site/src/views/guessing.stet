@@ -21,8 +21,8 @@ pub view Guessing() {
   </hgroup>
   <Volleys/>
   // This is here even when it's empty, since a screen reader announces only a change to it.
-  <p class="rings" role="status">
-    if not aiming.is_active and playback.ring_count is some(count) { {words.rings(count)} }
+  <p class="rings" role="status" hidden={aiming.is_active}>
+    if playback.ring_count is some(count) { {words.rings(count)} }
   </p>
   <p class="advice" role="status">
     {words.advice(session.current, playback.is_running, aiming.is_active)}
