@@ -132,6 +132,9 @@ fn advance(ticks: F64) {
 
 // The last ball and ring have gone.
 fn land() {
-  if session.is_guessing { @ring_count = count_rings(@replays, guess.markers) }
+  if session.is_guessing and @paid_for is not none {
+    @ring_count = count_rings(@replays, guess.markers)
+  }
+
   finish()
 }

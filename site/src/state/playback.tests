@@ -1,5 +1,9 @@
-import test_tabs { BrowserTab, css, wait }
-import ../helpers { aim_at, game_after, resume, ring_line, saved_game, whole_volley }
+import json
+import test_tabs { BrowserTab, css, open_tab, wait }
+import ../helpers {
+  after_a_volley, aim_at, game_after, guessed, longest_volley, point_at, resume, ring_line,
+  saved_game, whole_volley,
+}
 import ../rules/aim { Aim }
 import ../rules/game { Game }
 import ../rules/range { Mass }
@@ -125,4 +129,110 @@ test "the count goes into a status that's already there, for a screen reader to 
   expect tab.count(status) == 1
   watch_volley(tab)
   expect tab.texts(status) == ["Rings that stayed on: 4 of 4"]
+}
+
+test "changing the markers afterward leaves the count as it was, in this tab or another" {
+  set_time_limit(120s)
+  first = with_marker(Game(42), Mass { ..exact, weight: 75 })
+  watch_volley(first)
+  first.type("Weight of marker A", "68")
+  wait(1s)
+  expect ring_line(first) == "Rings that stayed on: 2 of 4"
+  open_tab("/").click("Remove marker A")
+  expect first.is_visible("Add marker A") and ring_line(first) == "Rings that stayed on: 2 of 4"
+}
+
+test "the count is for the markers that the rings have when the volley ends" {
+  set_time_limit(120s)
+  (change, line) = each(
+    ("weigh", "Rings that stayed on: 2 of 4"),
+    ("hold", "Rings that stayed on: 0 of 4"),
+    ("remove", ""),
+  )
+
+  tab = with_marker(Game(42), exact)
+  tab.click("Hit the balls")
+  wait(5s)
+  if change == "weigh" { tab.type("Weight of marker A", "75") }
+  if change == "remove" { tab.click("Remove marker A") }
+  if change == "hold" {
+    point_at(tab, 717.0, 300.0)
+    tab.pointer_down()
+    point_at(tab, 450.0, 300.0)
+  }
+
+  wait(whole_volley)
+  expect tab.is_enabled("Hit the balls") and ring_line(tab) == line
+}
+
+test "the line goes when another tab hits the balls or its own ball, or locks in" {
+  set_time_limit(120s)
+  keys: List<Text> = each(["h"], ["b", "h"], ["l"])
+  (first, second) = (with_marker(Game(42), exact), open_tab("/"))
+  second.set_frame_rate(5)
+  watch_volley(first)
+  for key in keys {
+    expect ring_line(first) == "Rings that stayed on: 4 of 4"
+    second.press(key)
+  }
+
+  for pause in [0s, whole_volley] {
+    wait(pause)
+    expect not first.has_text(css("body"), "Rings that stayed on")
+  }
+}
+
+test "the line goes when another tab changes the hole or the course, and doesn't come back" {
+  set_time_limit(120s)
+  var next_hole = game_after([100])
+  expect next_hole.use_volley()
+  other = each(next_hole, after_a_volley([exact], [], on_course: 43))
+  tab = with_marker(Game(42), exact)
+  watch_volley(tab)
+  expect ring_line(tab) == "Rings that stayed on: 4 of 4"
+  for playing in [other, saved_game(tab)] {
+    tab.store(:local, "game", json.encode(playing))
+    expect tab.is_visible("2 volleys left") and ring_line(tab) == ""
+  }
+}
+
+test "when two tabs' volleys overlap, each counts just the balls that it hit" {
+  set_time_limit(120s)
+  (first, second) = (with_marker(Game(42), exact), open_tab("/"))
+  second.set_frame_rate(5)
+  first.click("Hit the balls")
+  for key in ["b", "h"] { second.press(key) }
+  wait(whole_volley)
+  expect ring_line(first) == "Rings that stayed on: 4 of 4"
+  expect ring_line(second) == "Rings that stayed on: 1 of 1"
+}
+
+test "there's no count for a volley that's cut short, or for a replay" {
+  set_time_limit(120s)
+  playing = after_a_volley([exact], [])
+  moved_on = guessed([100], [(0, 0, 0)])
+  lost_ball = after_a_volley([exact], [Aim { tee: 50, angle: 0, speed: 300 }])
+
+  // In the last two, another tab's save has overwritten this one's.
+  (keys, other) = each(("h", moved_on), ("l", moved_on), ("b h", lost_ball), ("l", playing))
+  tab = resume(playing)
+  tab.set_frame_rate(5)
+  for key in keys.split(' ') { tab.press(key) }
+  tab.store(:local, "game", json.encode(other))
+  wait(whole_volley)
+  expect tab.is_enabled("Hit the balls") and ring_line(tab) == ""
+}
+
+test "the largest volley has nine rings" {
+  set_time_limit(120s)
+  var playing = guessed(List.filled(6, 50), [(0, 0, 0), (0, 0, 0), (0, 0, 0)])
+  expect playing.use_volley()
+  for _ in 0..3 {
+    expect playing.hit_own(Aim { tee: 300, angle: 0, speed: 120 }, 42, 7)
+  }
+
+  tab = resume(playing)
+  tab.click("Hit the balls")
+  wait(longest_volley)
+  expect ring_line(tab) == "Rings that stayed on: 9 of 9"
 }
