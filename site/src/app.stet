@@ -9,6 +9,7 @@ import ./paint/numbers
 import ./paint/rocks
 import ./paint/scene
 import ./paint/trails
+import ./rules/rings
 import ./state/copier { BrowserCopier, Copier }
 import ./state/courses
 import ./state/moves
@@ -43,6 +44,11 @@ claim never uses session.start except [courses.leave_for]
 
 // Only these set the balls off: a volley that has been counted, and the replay.
 claim never uses playback.play except [playback.hit, playback.replay]
+
+// Only the clock has the rings counted, as it ends a volley. No press or drag can.
+claim never uses rings.count_rings except [playback.count_paid_rings]
+claim never uses playback.count_paid_rings except [playback.land]
+claim never uses playback.land except [playback.advance]
 
 with Speaker = WebAudio {}, Copier = BrowserCopier {}, Lettering = CanvasLettering {}
 

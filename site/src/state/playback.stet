@@ -1,5 +1,6 @@
 // The clock that the balls fly by.
 import tab
+import ../rules/course
 import ../rules/flight { ticks_per_second }
 import ../rules/lineup { Lineup }
 import ../rules/replay { replay_all }
@@ -132,9 +133,23 @@ fn advance(ticks: F64) {
 
 // The last ball and ring have gone.
 fn land() {
-  if session.is_guessing and @paid_for is not none {
-    @ring_count = count_rings(@replays, guess.markers)
+  // The count can't cost a volley or a point, since those are in the saved game.
+  claim never uses Storage
+
+  @ring_count = count_paid_rings()
+  finish()
+}
+
+fn count_paid_rings() -> RingCount? {
+  // The count is of the balls that were paid for, flown just as the replay would fly them.
+  spec in_play = course.round_at(session.current.course, session.current.hole)
+  claim if session.is_guessing and @paid_for is some(lineup) {
+    flown = replay_all(lineup.shots(in_play.shots), in_play.asteroids, guess.markers)
+    result == count_rings(flown, guess.markers)
+  } else {
+    result is none
   }
 
-  finish()
+  if not session.is_guessing or @paid_for is none { return none }
+  count_rings(@replays, guess.markers)
 }

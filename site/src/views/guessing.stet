@@ -20,6 +20,7 @@ pub view Guessing() {
     <h2>"Find {asteroid_count(@hole).with_noun("dark asteroid", "dark asteroids")}"</h2>
   </hgroup>
   <Volleys/>
+
   // This is here even when it's empty, since a screen reader announces only a change to it.
   <p class="rings" role="status" hidden={aiming.is_active}>
     if playback.ring_count is some(count) { {words.rings(count)} }
