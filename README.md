@@ -87,6 +87,17 @@ land, and shuts out the other moves, is only tested. A browser can't lock its st
 tabs hit within a few milliseconds, only one's ball is saved. The other is called off before it
 leaves the tee, and costs nothing. That's only tested too.
 
+**The count of rings is the number of shots that the replay says stay together.** It's proved that
+the count is taken from the shots on the volley's receipt, flown through the hole's asteroids and
+the present markers as the replay flies them. It's proved too that it counts just those with no
+parting, out of them all, and that there's a count just when there's a marker, a receipt and an
+unlocked guess. When the line comes and goes, and that it and the replay put those answers into the
+right words, are only tested. So is its being marked as a status: no screen reader has been tried.
+
+**The count costs no volley and no points.** The compiler sees that the code that takes it can't
+reach the saved game's storage, and that only the volley's clock runs that code. That it stays the
+same when the markers are moved afterward is only tested.
+
 **Markers are paired one to one with asteroids, in the way that best favors the player.** It's
 proved that each marker and each asteroid is used once, that no other pairing earns more points,
 that a tie goes to the nearer pairs, and that the card gets the average of those points, rounded

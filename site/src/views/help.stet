@@ -14,7 +14,9 @@ pub view Help() {
     <p>
       "Press the range to put down a marker. Drag it to move it, and pull its knob to set its "
       "weight in megatons (Mt). A blue ring then flies with each ball, pulled by your markers in "
-      "place of the asteroids. If your guess is right, the rings never leave the balls."
+      "place of the asteroids. If your guess is right, the rings never leave the balls. After a "
+      "volley, the panel says how many rings stayed on, which means that they were never more than "
+      "10 yards from their balls."
     </p>
     <h3>"A ball of your own"</h3>
     <p>

@@ -97,6 +97,14 @@ test "the help explains own balls and their keys, and closing it doesn't cancel 
   expect not is_aiming(tab)
 }
 
+test "the help explains the count of rings" {
+  tab = resume(Game(42))
+  tab.press("?")
+  for said in ["how many rings stayed on", "never more than 10 yards from their balls"] {
+    expect tab.has_text(css("dialog"), said)
+  }
+}
+
 test "no key sets the balls off once the volleys have run out" {
   var spent = Game(42)
   expect spent.use_volley() and spent.use_volley() and spent.use_volley()
