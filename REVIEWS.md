@@ -40,10 +40,10 @@ the sound, a screen reader, a real phone or another browser.
 
 I saw each of these. README.md already named the first three.
 
-- **Is a faint asteroid fair?** On course 5102's hole 7, no ball comes near the 25 Mt asteroid at
-  495, 215, and the curves seem to belong to the 78 Mt one behind it. It's worth a third of the
-  hole. The rings do show that something is missing: with just the other two marked exactly, a
-  separate model has all six come off. README.md counts 335 such holes.
+- **Is a faint asteroid fair?** On course 5102's hole 7, no ball comes within 110 yards of the
+  25 Mt asteroid at 495, 215, and the curves seem to belong to the 78 Mt one behind it. It's worth a
+  third of the hole. The rings should show that something is missing: with just the other two marked
+  exactly, a separate model has all six come off. README.md counts 335 such holes.
 - **Should the count say when the markers were moved during the volley?** On course 42's hole 1, hit
   with a marker at 717, 300, 20, watch the rings come off, and set it to 68 as the last ball flies.
   The line says "4 of 4". That's true of the replay, but not of what the player saw, and the advice
