@@ -57,53 +57,70 @@ It's written in Stet, whose pages are experimental. It has only been tried in Ch
 
 ## The rules, and how they're kept
 
-The proofs are about calls that return, and those about the page rest on Stet's experimental model
-of vars and live values.
+Under each rule is what's proved, or checked by the compiler, and what's only tested. Three limits
+apply to them all:
 
-**Real and guessed flights use identical launches and the same physics.** It's proved that a shot's
-two flights are one function of that same shot, given the asteroids for one and the markers for the
-other, that both start on its tee, and that these are the flights that the page hands to the painter
-for the hole in play. It's also proved that the replay flies the guess that was scored, and that a
-parting is the first moment at which the two are over 10 yards apart. That the function is gravity
-is only tested, tick by tick against Newton's law, and so is that a true guess stays with the real
-flights in whichever order its markers were placed.
+- **The proofs stop short of the screen.** They cover what the drawing code is given, and which
+  parts of it run. The pixels and the panel's words are only tested. The proofs also assume that the
+  code finishes, and that Stet's experimental pages work as it says they do.
+- **A save can be lost.** If the browser's storage is full, the page says so and plays on, but a
+  reload undoes every move since, even a locked guess. If two tabs save within a few milliseconds,
+  one's move may be undone with no warning, and its volley or replay then flies for free.
+- **That each button or key makes the right move, and saves it, is only tested.**
 
-**Aiming tells you nothing about the asteroids.** It's proved that, while you aim, the painter is
-handed a dark scene with no shots, made from only your aim and your markers. It's proved too that
-its guide is that aim's whole flight through those markers, and that no other scene has a guide.
-That the canvas and the panel then look the same on two courses, that nothing sounds, and that your
-ball passes through a rock without a sign, are only tested.
+**Real and guessed flights use identical launches and the same physics.**
 
-**Once hit, your ball never changes.** It's proved that no move on a hole changes or removes an own
-ball, and that the next hole has none. It's also proved that the replay flies the machine's shots
-and then each saved ball, and a volley just the shots on its receipt, through the asteroids and the
-markers alike. That a receipt lists the right balls, and that a launch has its aim's angle and
-speed, are only tested.
+- Proved: a shot's two flights start on its tee and are worked out by the same code, once with the
+  hole's asteroids and once with the markers. The drawing code is given those very flights. The
+  replay uses the guess that was scored, and a parting is the first moment that the two are over 10
+  yards apart.
+- Only tested: that the physics is Newton's gravity, and that a true guess stays with the real
+  flights in whichever order its markers were placed.
 
-**An own ball costs exactly one volley, and never the first.** It's proved that no move adds a ball
-without taking just one volley, and that a ball is accepted just when the game is still on the hole
-that it was aimed on, unlocked, with a volley used and one left. That aiming waits for the balls to
-land, and shuts out the other moves, is only tested. A browser can't lock its storage, so if two
-tabs hit within a few milliseconds, only one's ball is saved. The other is called off before it
-leaves the tee, and costs nothing. That's only tested too.
+**Aiming tells you nothing about the asteroids.**
 
-**The count of rings is the number of shots that the replay says stay together.** It's proved that
-the count is taken from the shots on the volley's receipt, flown through the hole's asteroids and
-the present markers as the replay flies them. It's proved too that it counts just those with no
-parting, out of them all, and that there's a count just when there's a marker, a receipt and an
-unlocked guess. When the line comes and goes, and that it and the replay put those answers into the
-right words, are only tested. So is its being marked as a status: no screen reader has been tried.
+- Proved: while you aim, the range is drawn dark, from only your aim and your markers. The aiming
+  line is that aim's whole flight through those markers, and shows at no other time.
+- Only tested: that the range and the panel then look the same on two courses, that nothing sounds,
+  and that your ball passes through a rock without a sign.
 
-**The count costs no volley and no points.** The compiler sees that the code that takes it can't
-reach the saved game's storage, and that only the volley's clock runs that code. That it stays the
-same when the markers are moved afterward is only tested.
+**Once hit, your ball never changes.**
 
-**Markers are paired one to one with asteroids, in the way that best favors the player.** It's
-proved that each marker and each asteroid is used once, that no other pairing earns more points,
-that a tie goes to the nearer pairs, and that the card gets the average of those points, rounded
-down. A marker's distance, its exact points and the grades' limits are proved too, as is that only
-an exact marker earns 100, that one that's no further off in position or weight never earns less,
-and that more points never mean a worse grade. Adding up a card is only tested.
+- Proved: no move on a hole changes or removes an own ball, and the next hole has none. The replay
+  flies the machine's shots and then each saved ball. A volley flies just the balls that were listed
+  for it when it was hit.
+- Only tested: that the right balls are listed, and that a ball leaves at its aim's angle and speed.
+
+**An own ball costs exactly one volley, and never the first.**
+
+- Proved: no move adds a ball without taking just one volley. A ball that's hit for a hole is accepted
+  just when the game is still on that hole, unlocked, with a volley used and one left.
+- Only tested: that aiming waits for the balls to land, shuts out the other moves and ends when the
+  hole changes, and that a ball whose save is lost to another tab's is called off at no cost.
+
+**The count of rings is the number of shots that the replay says stay together,** for the same
+markers and balls.
+
+- Proved: it counts the volley's shots that never part, when they're flown as the replay flies them,
+  with the markers as they stand at the count. There's a count just when the volley was paid for,
+  there's a marker and the guess isn't locked.
+- Only tested: when the line comes and goes, and that it's marked for a screen reader to announce.
+  No screen reader has been tried.
+
+**The count costs no volley and no points.**
+
+- Checked by the compiler: the code that counts can't change the saved game.
+- Only tested: that the count is taken only as a volley ends, and stays the same when the markers
+  are moved afterward.
+
+**Markers are paired one to one with asteroids, in the way that best favors the player.**
+
+- Proved: each marker and each asteroid is used once, no other pairing earns more points, and a tie
+  goes to the nearer pairs. The card gets the average of the pairs' points, rounded down.
+- Also proved: the sums for a marker's distance and points, and the points that each grade needs.
+  Only an exact marker earns 100, one that's no further off in position or weight never earns less,
+  and more points never mean a worse grade.
+- Only tested: adding up a card.
 
 **A round is used only if every asteroid visibly bends at least one shot.** Here that means that
 some ball:
@@ -112,83 +129,93 @@ some ball:
 - turns toward it by 15° or more within 1⅓ seconds, all of that on the range, and
 - gets at least 40 yards to one side of where it would have been without it.
 
-The 15° is the ball's whole turn, and the other asteroids may help. The main pull and the 40 yards
-are the asteroid's own, and that's enough. So there's a known limit: on 335 of the 89,991 holes, one
+The other asteroids may help with the 15°, so some are faint. On 335 of the 89,991 holes, one
 asteroid's own pull turns no ball by as much as 10° in passing, and on course 5102's hole 7 it's
 under 7°.
 
-The rule is checked each time a round is made, and it's proved that no round can exist without
-meeting it, with these very numbers. The proof shares its sums for an angle, a distance and a pull
-with the check, so those are only tested, and so is that a fair round is always found. The tests
-measure the rule again with their own geometry, and confirm that no ball hits a rock. They do that
-for courses 1 to 40 and a sample of the rest, and slow/every_course.sh does it for all 89,991 holes.
+- Proved: no round can exist without meeting these very numbers, since each is checked as it's made.
+- Only tested: the sums for an angle, a distance and a pull, which the proof and the check share,
+  that a fair round is always found, and that none of the machine's balls hits a rock. The tests
+  measure the rule again with their own geometry, for courses 1 to 40 and a sample of the rest, and
+  slow/every_course.sh does it for every hole.
 
 **A course number always means the same course.** This is only tested, against fingerprints of each
 hole's asteroids, its shots and where they end. The tests compare 303 courses, both natively and as
 the JavaScript that players get, and slow/every_course.sh compares all 9,999 natively.
 
-**Balls leave no trails, and the asteroids are unseen until the lights come on.** It's proved that
-in a game the lights are on just when the guess is locked in, that the code that paints trails,
-rocks and shots' numbers never runs in the dark, and that with the lights on every asteroid of the
-hole is handed to it. What reaches the pixels is only tested, as is that no other code gives
-anything away. The tests sample the dark range along the flights and at the rocks, and expect it to
-look just like another course's, except in the glow of a ball. They then find each rock, trail, ring
-and parting of a hole with three asteroids.
+**Balls leave no trails, and the asteroids are unseen until the lights come on.**
+
+- Proved: in a game, the lights are on just when the guess is locked in. The code that draws trails,
+  rocks and shots' numbers never runs in the dark, and in the light it's given every asteroid.
+- Only tested: that nothing else gives them away. The tests sample the dark range along the flights
+  and at the rocks, and expect it to look just like another course's, except in the glow of a ball.
+  They then find each rock, trail, ring and parting of a hole with three asteroids.
 
 **Every word on the range is true of the thing that it labels.** Each yardage sign gives its own
 distance, each weight is that of the marker or asteroid beside it, and each marker's letter and
-shot's number match the panel's. This is only tested. The tests read every word of a frame and its
-position as they're handed to the canvas, in the dark and the light, with the range either way up.
-Other tests see that words stay inside the canvas's edges, and that a sign's ink gets there.
+shot's number match the panel's. This is only tested, by reading every word of a frame and its
+position, in the dark and the light, with the range either way up. Other tests see that words stay
+inside the canvas's edges, and that a sign really shows.
 
-**No shot's number overlaps another.** It's proved that the places found for them are squares of 20
-pixels that are whole on the canvas and clear of each other. That each number gets a place, on a
-canvas of at least 260 by 200, and is painted there, is only tested.
+**No shot's number overlaps another.**
 
-**A guess is final.** It's proved that no move in a game changes a locked guess or a score that's on
-the card or gives back a volley, that a guess can be locked in just when it has a marker for each
-asteroid, that a hole's count of volleys never passes its allowance, and that each move that's
-allowed takes effect. That the page calls the right move and saves it is only tested.
+- Proved: the places found for them are squares of 20 pixels, whole on the canvas and clear of each
+  other.
+- Only tested: that each number gets a place, on a canvas of at least 260 by 200, and is drawn there.
 
-**The balls fly in the dark only for a volley that's counted.** The compiler sees that they're hit
-only with the receipt that counting a volley gives, and it's proved that the replay's controls do
-nothing until the guess is locked in. That the receipt is given only when a volley is taken off the
-saved game, and that a replay stops when the hole changes, are only tested.
+**A guess is final.**
+
+- Proved: no move in a game changes a locked guess or a score on the card, or gives back a volley.
+  A guess can be locked in just when it has a marker for each asteroid, a hole never gives more
+  volleys than it allows, and each move that's allowed takes effect.
+
+**The balls fly in the dark only for a volley that's counted.**
+
+- Checked by the compiler: a volley starts only with leave from the code that saves the game.
+- Proved: the replay's controls do nothing until the guess is locked in.
+- Only tested: that this code takes a volley off each time, and that a replay stops when the hole
+  changes.
 
 **A volley may be paused, but not studied.** The help and the scorecard pause it, and in the dark
-its balls, glows, rings and lines are hidden until it goes on. It also waits while its tab is
-hidden. It's proved that, until the guess is locked in, the code that paints balls and rings runs
-only while a volley is under way with neither dialog open, and that no pause or dialog stops it in
-the replay or the demo. That the canvas is then wiped of them and of the machine's flash, and that a
-volley goes on from just where it stopped, are only tested.
+its balls, glows, rings and lines are hidden until it goes on. It also waits while its tab is hidden.
 
-**A card isn't lost unless the player gives it up.** The compiler sees that a course is started only
-with consent. It's proved that consent comes only from a yes, unless the game is untouched, or is
-finished and its scorecard is open. It's proved too that a new course replaces only an untouched
-game or the very one that was given up, so a card is kept if another tab has played on since the
-question. That this rule is given the newest save, and that a yes does start the course, are only
-tested.
+- Proved: until the guess is locked in, balls and rings are drawn only while a volley is under way
+  with neither dialog open. In the replay and the demo, a pause doesn't hide them.
+- Only tested: that a pause wipes them and the machine's flash from the range, and that the volley
+  waits and then goes on from just where it stopped.
 
-**The sound can be turned off.** It's proved that no note is started while it's off, and that the
-audio isn't then asked to wake. A note that has begun, or the rest of a score's short tune, plays
-out. The button, and which notes are played when, are only tested. Nobody has listened to them.
+**A card isn't lost unless the player gives it up.**
+
+- Proved: a new course needs a yes from the player, unless the game is untouched, or is finished and
+  its scorecard is open. It replaces only an untouched game or the very one that was given up, so a
+  card is kept if another tab has played on since the question.
+- Only tested: that this rule is given the newest save, and that a yes does start the course.
+
+**The sound can be turned off.** A note that has begun, or the rest of a score's short tune, plays
+out.
+
+- Proved: while it's off, no note is started, and the audio isn't asked to wake.
+- Only tested: the button, and which notes are played when. Nobody has listened to them.
 
 **Suspended audio is woken, and no note is saved up for it.** With the sound on, each hit, lock-in
 or replay asks the browser to wake it. Until it does, notes are dropped, and so is the rest of any
-that it had begun. It's proved that starting a volley or a replay asks, as does playing on from a
-paused replay, and that a note is handed over only when the audio has just said that it's awake.
-That the browser is really asked, and that begun notes are cut off, are only tested, by
-test/sleeping_audio.mjs. **This has been tried only in headless Chromium 156 on Linux,** where that
-script suspends the real audio, acts out the refusals and measures the signal. It hasn't been tried
-in Safari or Firefox, or on a phone.
+that it had begun.
+
+- Proved: starting a volley or a replay asks, as does playing on from a paused replay. A note is
+  played only when the audio has just said that it's awake.
+- Only tested: that the browser is really asked, and that begun notes are cut off.
+  test/sleeping_audio.mjs suspends the real audio, acts out the refusals and measures the signal.
+  **This has been tried only in headless Chromium 156 on Linux,** and not in Safari or Firefox, or
+  on a phone.
 
 **No message covers a control in the panel.** Messages lie over the range, whole, and can be
 dismissed. A new one replaces the last of its kind, so they don't pile up, and otherwise the one
 about a refused copy stays until it's dismissed. This is only tested, on seven sizes of screen.
 
 **The rest of the page is only tested.** Page tests read back the scores and lists. They also try
-interrupted drags, double clicks, two tabs, reloads, full storage and a small phone, that the
-controls fit at 390 by 700, and that the keys can make any guess or aim that the mouse can.
+interrupted drags, double clicks in the panel and the header, two tabs, reloads, full storage and a
+small phone, that the controls fit at 390 by 700, and that the keys can make any guess or aim that
+the mouse can. REVIEWS.md lists the known bugs.
 
 ## Rules where the brief is silent
 
