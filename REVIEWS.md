@@ -59,3 +59,65 @@ I saw each of these. README.md already named the first three.
   reload then gives back the volleys and the locked guess, after the asteroids have been seen. If
   one tab locks in as another hits, the lock-in can be lost with no warning, and its replay plays on
   in the dark. I could cause that only by a script that kept the second tab busy.
+
+## 2027-01-09, a second look, at 07718bd
+
+The code hasn't changed, so the bugs above still stand. I played the released site in headless
+Chromium, where the first review hadn't: pinching, turning the phone, a graphics reset, contrast
+themes, other keyboard layouts, keys behind dialogs, blocked and cleared storage, copying over plain
+HTTP, a processor slowed six times, and screens from 320 by 200 to 3440 by 1440. With a separate
+model, I searched for guesses whose rings and score disagree, and then played those given below.
+
+About 4,500 random presses, drags, resizes and reloads, in pairs of tabs, raised no error, changed
+no locked guess, and left each panel matching the save. The costliest of the seventh and eighth
+holes, course 6964's hole 8, opens in 0.2 seconds on the slow processor. I didn't try the sound, a
+screen reader, a real phone or another browser. The touches and the themes were emulated.
+
+### Bugs
+
+**3. After the browser resets its graphics, the range stays blank.**
+
+- Input: at 1280 by 800, on course 42's hole 1, have marker A at 717, 300, 68 and no volleys left.
+  With nothing moving, restart Chromium's GPU process, as a fault in a graphics driver would. I used
+  the DevTools command `Browser.crashGpuProcess`.
+- Right answer: the range and the marker come back once the browser has restored the canvas, which
+  it did.
+- What it did: the range, the machine and the marker vanished, with no message. They were still gone
+  a minute later, and after the scorecard was opened and closed. A click on the empty space brought
+  them back, but also moved the marker there, to 434, 294, and saved that.
+
+**4. In a light contrast theme, the balls can hardly be seen.** This one is minor.
+
+- Input: turn on forced colors with a light scheme, as a light contrast theme in Windows does, and
+  hit the balls on course 42's hole 7.
+- Right answer: the balls stand out, as they do with a dark contrast theme. Watching them is the game.
+- What it did: the range turned white, and the balls stayed pale gold with white centers, a contrast
+  of about 1.5 to 1. The rings, the grid and the range's edge were faint too.
+
+### For the owner to decide
+
+I saw each of these too.
+
+- **Should a pinch move a marker?** At 390 by 700, with the game of bug 3, put a finger on each side
+  of the marker and spread them, to see it closer. Nothing zoomed, and the marker followed one finger
+  to 717, 175. That was saved, with no undo, and the hole scored 21 in place of 100. The same pinch
+  does zoom in the replay. A test means the second finger to be ignored. Turning the phone with a
+  finger on the marker loses it too: a slip of 20 pixels then put it at 468, 130.
+- **Is a hole fair if its two asteroids look like one?** On course 42's hole 6, they're at 465, 238,
+  48 and 668, 262, 45. One marker between them, at 538, 246, 94, gives "5 of 5". Split into 84 and
+  10 Mt on that spot, it scores 18, a double bogey, while every shot "Stays together". The model
+  found that a marker could be left out like this on 4 of the 2,100 holes that have several
+  asteroids in courses 1 to 300.
+- **Should the help say that every ring can stay on for a bad guess?** The advice is to move a marker
+  "until the rings stay on the balls". On course 82's hole 1, a marker at 712, 532, 56 gives "4 of
+  4" and scores 16, as it's 111 yards off. The model found such a guess, worse than par, on 35 of
+  1,200 holes. The ticket's case 4 accepts a milder one, which scores 66.
+- **Should a ring come off because its ball has left the range?** On course 42's hole 2, a marker at
+  448, 405, 41 is dead center and 1 Mt too heavy. It gives "3 of 4", and shot 4 "Parts at 632 yd".
+  That ring is never 2 yards from its ball in flight, but the ball grazes the edge and stops, and the
+  ring flies on for a tenth of a second. A claim says to measure it so, but README.md and the help
+  don't. In the model, being 1 yard or 1 Mt off does this on 437 of 4,040 first and second holes.
+- **Should the letter keys work on a Russian layout?** The H and A keys, sent as "р" and "ф", did
+  nothing, and nor did the comma's. Caps Lock and a French period were fine.
+- **Should New course ask before it drops a finished card?** README.md says that it doesn't. The
+  button is beside "Copy a challenge", and one click lost all nine scores and the course's number.
