@@ -106,8 +106,8 @@ I saw each of these too.
 - **Is a hole fair if its two asteroids look like one?** On course 42's hole 6, they're at 465, 238,
   48 and 668, 262, 45. One marker between them, at 538, 246, 94, gives "5 of 5". Split into 84 and
   10 Mt on that spot, it scores 18, a double bogey, while every shot "Stays together". The model
-  found that a marker could be left out like this on 4 of the 2,100 holes that have several
-  asteroids in courses 1 to 300.
+  found that a marker could be left out like this on at least 7 of the 2,100 holes that have
+  several asteroids in courses 1 to 300.
 - **Should the help say that every ring can stay on for a bad guess?** The advice is to move a marker
   "until the rings stay on the balls". On course 82's hole 1, a marker at 712, 532, 56 gives "4 of
   4" and scores 16, as it's 111 yards off. The model found such a guess, worse than par, on 35 of
