@@ -1,10 +1,11 @@
 import json
 import test_tabs { BrowserTab, css, open_tab, wait }
 import ../helpers {
-  after_a_volley, aim_at, game_after, guessed, longest_volley, point_at, resume, ring_line,
+  after_a_volley, aim_at, game_after, guessed, is_pink, longest_volley, point_at, resume, ring_line,
   saved_game, whole_volley,
 }
 import ../rules/aim { Aim }
+import ../rules/flight { fly }
 import ../rules/game { Game }
 import ../rules/range { Mass }
 
@@ -67,6 +68,39 @@ test "the replay agrees with the count, and neither it nor the next hole has the
 
   tab.click("Next hole")
   expect tab.is_visible("Hole 2 of 9") and ring_line(tab) == ""
+}
+
+// At 41 Mt shot 4's ball leaves the range first, and at 39 its ring does. At 44 its ring flies on
+// for over a second.
+test "a ring doesn't come off because it or its ball has left the range" {
+  set_time_limit(120s)
+  (weight, count, points, third_shot) = each(
+    (41, "4 of 4", 98, "3 Stays together"),
+    (39, "4 of 4", 98, "3 Stays together"),
+    (44, "3 of 4", 93, "3 Parts at 654 yd"),
+  )
+
+  tab = with_marker(game_after([100]), Mass { x: 448, y: 405, weight })
+  watch_volley(tab)
+  expect ring_line(tab) == "Rings that stayed on: {count}"
+  tab.click("Lock in my guess")
+  expect tab.is_visible("{points} of 100 points")
+  expect tab.texts(css(".shots button"))
+    == ["1 Stays together", "2 Stays together", third_shot, "4 Stays together"]
+  wait(whole_volley)
+  round = course.round_at(42, 2)
+  path = fly(round.shots[3], round.asteroids)
+  expect not path.points[path.last_tick() - 20..].any(point => is_pink(tab, point))
+}
+
+test "rings that come off in flight part where they do so" {
+  set_time_limit(120s)
+  tab = with_marker(game_after([100]), Mass { x: 448, y: 405, weight: 50 })
+  watch_volley(tab)
+  expect ring_line(tab) == "Rings that stayed on: 0 of 4"
+  tab.click("Lock in my guess")
+  expect tab.texts(css(".shots button"))
+    == ["1 Parts at 788 yd", "2 Parts at 697 yd", "3 Parts at 480 yd", "4 Parts at 593 yd"]
 }
 
 test "with no marker there's no line, even if one is added afterward" {
