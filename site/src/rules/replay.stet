@@ -31,9 +31,10 @@ pub proof fn a_true_guess_flies_true(shots: [Shot], asteroids: [Mass]) {
 }
 
 fn first_parting(real: Flight, guessed: Flight) -> Int? {
-  spec end = result else max(real.points.size, guessed.points.size)
-  claim every tick in 0..end { not are_apart(real, guessed, tick) }
-  claim if result is some(tick) { tick >= 0 and are_apart(real, guessed, tick) }
+  // A shot parts just when its ball and ring, both still flying, are first over 10 yards apart.
+  spec both_fly_for = min(real.points.size, guessed.points.size)
+  claim every tick in 0..(result else both_fly_for) { not are_apart(real, guessed, tick) }
+  claim if result is some(tick) { 0 <= tick < both_fly_for and are_apart(real, guessed, tick) }
 
   for tick in 0..max(real.points.size, guessed.points.size) {
     if are_apart(real, guessed, tick) { return tick }

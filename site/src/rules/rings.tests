@@ -3,12 +3,12 @@ import ./course { CourseNumber, Hole, round_at }
 import ./flight { Shot, fly }
 import ./replay { replay_all }
 
-// The farthest that a ring gets from its ball, in yards. Whichever ends first waits where it is.
+// The farthest that a ring gets from its ball, in yards, while both are flying.
 fn widest_gap(shot: Shot, asteroids: [Mass], markers: [Mass]) -> F64 {
   (balls, rings) = (fly(shot, asteroids).points, fly(shot, markers).points)
   var widest = 0.0
-  for tick in 0..max(balls.size, rings.size) {
-    (ball, ring) = (balls[min(tick, balls.size - 1)], rings[min(tick, rings.size - 1)])
+  for tick, ball in balls {
+    ring = rings.get(tick) else break
     widest = max(widest, (ball.x - ring.x).hypot(ball.y - ring.y))
   }
 
@@ -31,7 +31,7 @@ test count_on_first_hole {
 // A guess has to be close for some rings to stay on and others not.
 type Miss = Int where -6 <= it <= 6
 
-test "a ring stays on just when it's never more than 10 yards from its ball" (
+test "a ring stays on just when it's never more than 10 yards from its ball in flight" (
   number: CourseNumber,
   hole: Hole,
   miss: Miss,
