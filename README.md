@@ -47,6 +47,9 @@ It's written in Stet, whose pages are experimental. It has only been tried in Ch
 - Once a volley's last ball and ring have gone, the panel has a line such as "Rings that stayed on:
   3 of 4", which a screen reader announces. It counts the balls that the volley hit, own balls
   included, and those whose ring was never more than 10 yards away. With no marker there's no line.
+- A ball and its ring are compared only while both are flying. If they haven't been over 10 yards
+  apart by the time either ends, they stay together. That goes for the count, the replay's list and
+  its pink dots, own balls included.
 - The count is for the markers as they stand when the volley ends, over each ball's whole flight.
   So if they were moved meanwhile, it's still what the replay would say of them. Moving or removing
   them afterward doesn't change it.
@@ -72,10 +75,15 @@ apply to them all:
 
 - Proved: a shot's two flights start on its tee and are worked out by the same code, once with the
   hole's asteroids and once with the markers. The drawing code is given those very flights. The
-  replay uses the guess that was scored, and a parting is the first moment that the two are over 10
-  yards apart.
+  replay uses the guess that was scored.
 - Only tested: that the physics is Newton's gravity, and that a true guess stays with the real
   flights in whichever order its markers were placed.
+
+**A shot parts just when its ball and ring, both still flying, are over 10 yards apart.**
+
+- Proved: its parting is the first such moment, in sixtieths of a second, and it has none if there's
+  no such moment.
+- Only tested: that the replay's list and its pink dots show that parting.
 
 **Aiming tells you nothing about the asteroids.**
 

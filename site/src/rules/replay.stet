@@ -2,7 +2,7 @@
 import ./flight { Flight, Shot, fly }
 import ./range { Mass }
 
-// Two balls have parted company once they're more than a ball's width apart, in yards.
+// Two flying balls have parted company once they're more than a ball's width apart, in yards.
 pub const parting_gap = 10.0
 
 // One shot's two flights. `parting` is the first tick at which they've parted, if they ever do.
@@ -36,7 +36,7 @@ fn first_parting(real: Flight, guessed: Flight) -> Int? {
   claim every tick in 0..(result else both_fly_for) { not are_apart(real, guessed, tick) }
   claim if result is some(tick) { 0 <= tick < both_fly_for and are_apart(real, guessed, tick) }
 
-  for tick in 0..max(real.points.size, guessed.points.size) {
+  for tick in 0..min(real.points.size, guessed.points.size) {
     if are_apart(real, guessed, tick) { return tick }
   }
 
@@ -44,11 +44,10 @@ fn first_parting(real: Flight, guessed: Flight) -> Int? {
 }
 
 fn are_apart(real: Flight, guessed: Flight, tick: Int) -> Bool {
-  require tick >= 0
+  require 0 <= tick < min(real.points.size, guessed.points.size)
 
-  // A ball that has ended is measured from where it stopped.
-  spec from = real.points[min(tick, real.points.size - 1)]
-  spec to = guessed.points[min(tick, guessed.points.size - 1)]
+  spec from = real.points[tick]
+  spec to = guessed.points[tick]
   claim result
     == (((to.x - from.x) * (to.x - from.x) + (to.y - from.y) * (to.y - from.y)).sqrt() > 10.0)
 

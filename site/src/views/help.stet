@@ -16,7 +16,8 @@ pub view Help() {
       "weight in megatons (Mt). A blue ring then flies with each ball, pulled by your markers in "
       "place of the asteroids. If your guess is right, the rings never leave the balls. After a "
       "volley, the panel says how many rings stayed on, which means that they were never more than "
-      "10 yards from their balls."
+      "10 yards from their balls while both were flying. If a ball and its ring haven't parted by "
+      "the time either one ends, they stay together, in the replay too."
     </p>
     <h3>"A ball of your own"</h3>
     <p>
