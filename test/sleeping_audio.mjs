@@ -2,13 +2,7 @@
 // A page test can't suspend the browser's audio. This plays the built site in Chromium, suspends
 // its real AudioContext, and measures the signal that comes out.
 import assert from "node:assert/strict"
-import { spawn } from "node:child_process"
-import { once } from "node:events"
-import { mkdtemp, readFile, rm } from "node:fs/promises"
-import { createServer } from "node:http"
-import { tmpdir } from "node:os"
-import { extname, join } from "node:path"
-import { setTimeout as sleep } from "node:timers/promises"
+import { close, inPage, openSite, until } from "./shared/chromium.mjs"
 
 // This runs in the page, before the page's own script, and plays the browser's part.
 function tapAudio() {
@@ -60,57 +54,8 @@ function tapAudio() {
   window.requestAnimationFrame = run => nextFrame(now => run(now * 3))
 }
 
-const types = { ".html": "text/html", ".js": "text/javascript", ".css": "text/css" }
-const server = createServer(async (request, response) => {
-  const path = new URL(request.url, "http://site").pathname.replace(/\/$/, "/index.html")
-  const body = await readFile(join(process.env.SITE, path)).catch(() => null)
-  response.writeHead(body ? 200 : 404, { "content-type": types[extname(path)] ?? "" }).end(body)
-}).listen(0, "127.0.0.1")
-
-// Chromium's own sandbox can't start as root.
-const profile = await mkdtemp(join(tmpdir(), "sleeping-audio-"))
-const flags = ["--headless", "--mute-audio", "--remote-debugging-pipe", `--user-data-dir=${profile}`]
-if (process.getuid() === 0) flags.push("--no-sandbox")
-const chromium = spawn(process.env.CHROME_PATH ?? "chromium", flags, {
-  stdio: ["ignore", "ignore", "ignore", "pipe", "pipe"],
-  timeout: 300_000,
-})
-
-const exited = once(chromium, "exit")
-const waiting = []
-let unread = ""
-chromium.stdio[4].on("data", data => {
-  const messages = (unread + data).split("\0")
-  unread = messages.pop()
-  for (const message of messages.map(text => JSON.parse(text))) waiting[message.id]?.(message)
-})
-
-async function send(method, params, sessionId) {
-  const reply = new Promise(done => waiting.push(done))
-  chromium.stdio[3].write(JSON.stringify({ id: waiting.length - 1, method, params, sessionId }) + "\0")
-  const { result, error } = await Promise.race([reply, exited.then(() => ({ error: "it exited" }))])
-  assert.equal(error ?? result.exceptionDetails, undefined)
-  return result
-}
-
-const { targetId } = await send("Target.createTarget", { url: "about:blank" })
-const { sessionId } = await send("Target.attachToTarget", { targetId, flatten: true })
-
-async function inPage(expression) {
-  const options = { expression, awaitPromise: true, returnByValue: true, userGesture: true }
-  return (await send("Runtime.evaluate", options, sessionId)).result.value
-}
-
 const button = label => `[...document.querySelectorAll("button:enabled")]
   .find(button => (button.ariaLabel ?? button.textContent) === "${label}")`
-
-async function until(condition) {
-  const deadline = Date.now() + 90_000
-  while (!await inPage(`Boolean(${condition})`)) {
-    assert(Date.now() < deadline, `this never came true: ${condition}`)
-    await sleep(50)
-  }
-}
 
 async function press(label) {
   await until(button(label))
@@ -138,10 +83,7 @@ const suspend = refusal => inPage(`audio.refusal = "${refusal}"; audio.context.s
 try {
   // The seventh hole has five volleys of six balls, and a ball is hit with two notes.
   const game = { course: 42, hole: 7, card: [50, 50, 50, 50, 50, 50] }
-  const source = `(${tapAudio})(); localStorage.game ??= '${JSON.stringify(game)}'`
-  await send("Page.enable", {}, sessionId)
-  await send("Page.addScriptToEvaluateOnNewDocument", { source }, sessionId)
-  await send("Page.navigate", { url: `http://127.0.0.1:${server.address().port}/` }, sessionId)
+  await openSite(`(${tapAudio})(); localStorage.game ??= '${JSON.stringify(game)}'`)
   assert.equal((await fly("Hit the balls")).notes, 12)
 
   for (const refusal of ["no answer", "error"]) {
@@ -167,8 +109,5 @@ try {
   await suspend("none")
   await expectHeard("Play the replay")
 } finally {
-  chromium.kill()
-  server.close()
-  await exited
-  await rm(profile, { recursive: true, force: true, maxRetries: 10 })
+  await close()
 }
