@@ -207,3 +207,22 @@ test "an older game takes four own balls, and then no number in its replay overl
     }
   }
 }
+
+test "whatever stands still on the range is painted again, once, when the canvas is restored" {
+  set_time_limit(240s)
+  keys: List<Text> = each([], ["b"], ["h", "?"], ["l"], ["l", "r"])
+  tab = resume(after_a_volley([Mass { x: 717, y: 300, weight: 68 }], []))
+  tab.set_frame_rate(5)
+  for key in keys { tab.press(key) }
+  wait(whole_volley)
+  frame = read_range(tab, screens[0]).map(word => word.text)
+  saved = saved_game(tab)
+  for _ in 0..2 {
+    earlier = Lettering.write.calls.size
+    tab.fire_event(canvas(), "contextrestored")
+    wait(1s)
+    expect frame.size >= 8 and Lettering.write.calls[earlier..].map(call => call.args.text) == frame
+  }
+
+  expect saved_game(tab) == saved
+}
