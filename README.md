@@ -21,7 +21,7 @@ It's written in Stet, whose pages are experimental. It has only been tried in Ch
     stet run --watch        # serves it at http://127.0.0.1:8080, with Node 22.15 or later
     stet prove              # proves the claims
     stet test               # runs the tests, most of the page's in Chromium
-    stet test --scripts     # also lays out courses as JavaScript, and tries the real audio
+    stet test --scripts     # also tries courses as JavaScript, the real audio and a graphics reset
     slow/every_course.sh    # checks every hole of every course
     stet release            # writes the site to site/dist
 
@@ -215,6 +215,9 @@ that it had begun.
   test/sleeping_audio.mjs suspends the real audio, acts out the refusals and measures the signal.
   **This has been tried only in headless Chromium 156 on Linux,** and not in Safari or Firefox, or
   on a phone.
+
+**The range comes back by itself after the browser restarts its graphics.** This is only tested.
+test/graphics_reset.mjs restarts Chromium's real graphics process, and compares every pixel.
 
 **No message covers a control in the panel.** Messages lie over the range, whole, and can be
 dismissed. A new one replaces the last of its kind, so they don't pile up, and otherwise the one

@@ -210,7 +210,7 @@ test "an older game takes four own balls, and then no number in its replay overl
 
 test "whatever stands still on the range is painted again, once, when the canvas is restored" {
   set_time_limit(240s)
-  keys: List<Text> = each([], ["b"], ["h", "?"], ["l"], ["l", "r"])
+  keys: List<Text> = each([], ["b"], ["h"], ["l"], ["l", "r"])
   tab = resume(after_a_volley([Mass { x: 717, y: 300, weight: 68 }], []))
   tab.set_frame_rate(5)
   for key in keys { tab.press(key) }

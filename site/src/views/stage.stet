@@ -26,6 +26,9 @@ data Frame { camera: Camera, density: F64, scene: Scene }
 // How the range was fitted to the canvas in the latest frame.
 pub var camera = Camera { width: 0.0, height: 0.0 }
 
+// What the canvas shows, if that's known.
+var painted: Frame? = none
+
 pub view Stage() {
   var is_over_handle = false
 
@@ -88,7 +91,9 @@ fn animate(canvas: HTMLCanvasElement) {
   }
 
   pen = canvas.get_context("2d") else return
-  var painted: Frame? = none
+
+  // The browser gives the canvas back blank after its graphics have been restarted.
+  canvas.on_contextrestored(_ => @painted = none)
   loop {
     _ = await Window.next_frame()
     @camera = Camera { width: F64(canvas.client_width), height: F64(canvas.client_height) }
@@ -98,10 +103,10 @@ fn animate(canvas: HTMLCanvasElement) {
       scene: current_scene(),
     }
 
-    if painted == frame { continue }
+    if @painted == frame { continue }
     wipe(canvas, pen, frame)
     scene.paint(Brush { pen, camera: @camera }, frame.scene)
-    painted = frame
+    @painted = frame
   }
 }
 
