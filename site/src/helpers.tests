@@ -160,3 +160,19 @@ pub fn open_old_seventh_hole(tab: BrowserTab) {
       + `{"x":540,"y":150,"weight":50},{"x":280,"y":250,"weight":60}],"volleys_used":1}`,
   )
 }
+
+// Course 42's first hole with its marker just right, and no volleys left.
+pub fn exact_game() -> Game {
+  var playing = guessed([], [(0, 0, 0)])
+  for _ in 0..3 { expect playing.use_volley() }
+  playing
+}
+
+// Opens a game at 390 by 700, with a touch screen.
+pub fn on_a_phone(saved: Game) -> BrowserTab {
+  tab = open_blank_tab()
+  tab.add_touch_screen()
+  tab.resize(390, 700)
+  open_saved(tab, json.encode(saved))
+  tab
+}
