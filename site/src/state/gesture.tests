@@ -1,9 +1,10 @@
-import test_tabs { BrowserTab, wait }
+import test_tabs { BrowserTab, css, wait }
 import ../helpers {
   after_a_volley, canvas, exact_game, marker_cards, on_a_phone, pixel_of, saved_game, shown_aim,
-  slide, touch,
+  slide, touch, guessed, ring_line, whole_volley,
 }
 import ../rules/game { Game }
+import ../rules/range { Across, Along, Mass }
 import ../rules/vector { Vector }
 
 with test_tabs
@@ -51,4 +52,78 @@ test "turning the phone with a finger on the marker leaves it where it was" {
   tab.finger_move(canvas(), at.x + 20.0, at.y + box.y - tab.bounding_box(canvas()).y)
   tab.finger_up()
   expect saved_game(tab) == exact_game() and marker_cards(tab) == ["A 717 yd out, center 68 Mt"]
+}
+
+// The seventh hole after a volley, with this many of its three markers out.
+fn seventh_hole(marker_count: Int) -> Game {
+  var playing = guessed(List.filled(6, 50), List.filled(3, (0, 0, 0)))
+  for _ in marker_count..3 { playing.remove_marker(0) }
+  expect playing.use_volley()
+  playing
+}
+
+// The saved game, the panel's words and sliders, and which marker is selected.
+fn guess_and_aim(tab: BrowserTab) -> (Game, Text, List<Text>) {
+  (saved_game(tab), tab.screen(), tab.texts(css(".selected .letter")))
+}
+
+data Spot { x: Along, y: Across }
+
+type Accident = finger_on_range | finger_beside_range | turn | turn_and_back
+
+fn cause(tab: BrowserTab, accident: Accident, spot: Spot) {
+  match accident {
+    :finger_on_range => touch(tab, F64(spot.x), F64(spot.y), finger: 2)
+    :finger_beside_range => tab.finger_down(css("#task"), 20.0, 5.0, finger: 2)
+    :turn | :turn_and_back => tab.resize(700, 390)
+  }
+
+  if accident == :turn_and_back { tab.resize(390, 700) }
+}
+
+test "wherever a drag has got to, a second finger or a turn undoes it, and it does no more" (
+  from: Spot,
+  to: Spot,
+  other: Spot,
+  has_all_markers: Bool,
+  is_aiming: Bool,
+) {
+  set_time_limit(240s)
+  tab = on_a_phone(seventh_hole(if has_all_markers { 3 } else { 2 }))
+  if is_aiming { tab.press("b") }
+  before = guess_and_aim(tab)
+  for accident in Accident.all {
+    touch(tab, F64(from.x), F64(from.y))
+    slide(tab, F64(to.x), F64(to.y))
+    cause(tab, accident, other)
+    slide(tab, F64(other.x), F64(other.y))
+    tab.finger_up()
+
+    // The gesture lasts until its last finger has lifted.
+    if accident is :finger_on_range | :finger_beside_range {
+      touch(tab, F64(to.x), F64(to.y))
+      slide(tab, F64(from.x), F64(from.y))
+      for finger in [2, 1] { tab.finger_up(finger: finger) }
+    }
+
+    tab.resize(390, 700)
+    expect (accident, guess_and_aim(tab)) == (accident, before)
+  }
+}
+
+test "a drag outlasts the page's own changes of layout, and the browser's bar coming or going" {
+  set_time_limit(120s)
+  var playing = Game(42)
+  playing.put_marker(0, Mass { x: 717, y: 300, weight: 68 })
+  tab = on_a_phone(playing)
+  touch(tab, 717.0, 300.0)
+  tab.press("h")
+  wait(whole_volley)
+  expect ring_line(tab) == "Rings that stayed on: 4 of 4"
+
+  // This is low enough to lay the range on its side, though the screen is still upright.
+  tab.resize(390, 500)
+  slide(tab, 500.0, 200.0)
+  tab.finger_up()
+  expect saved_game(tab).markers == [Mass { x: 500, y: 200, weight: 68 }]
 }
