@@ -58,6 +58,13 @@ It's written in Stet, whose pages are experimental. It has only been tried in Ch
 - It's only in the tab that flew the volley, is hidden while you aim, and is dropped by a reload.
 - At 390 by 700 it shows without scrolling, with the whole range and the controls for guessing.
 
+## Presses that weren't meant
+
+- A second finger calls off a drag, even if one of the two is beside the range. So does turning the
+  screen. The markers, or the aim, go back to how they were before the first touch, and that gesture
+  does nothing more until its last finger has lifted. The range doesn't zoom while you guess or aim.
+  The page's own changes of layout don't call off a drag.
+
 ## The rules, and how they're kept
 
 Under each rule is what's proved, or checked by the compiler, and what's only tested. Three limits

@@ -12,6 +12,7 @@ import ./paint/trails
 import ./rules/rings
 import ./state/copier { BrowserCopier, Copier }
 import ./state/courses
+import ./state/gesture
 import ./state/moves
 import ./state/playback
 import ./state/session
@@ -53,7 +54,7 @@ claim never uses playback.land except [playback.advance]
 with Speaker = WebAudio {}, Copier = BrowserCopier {}, Lettering = CanvasLettering {}
 
 view Page() {
-  <div class="game dark" on.keydown={keys.press(event)}>
+  <div class="game dark" on.keydown={keys.press(event)} on.mount={gesture.watch()}>
     <header>
       <h1>"Find the " <em>"Dark Asteroid"</em></h1>
       if session.has_begun { <ScoreStrip/> }

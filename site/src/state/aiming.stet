@@ -38,8 +38,12 @@ pub fn release(pointer: Int) {
 }
 
 pub fn interrupt(pointer: Int) {
-  if @drag is some(held) and held.pointer == pointer { @current = held.was }
-  release(pointer)
+  if @drag?.pointer == pointer { call_off() }
+}
+
+pub fn call_off() {
+  if @drag is some(held) { @current = held.was }
+  @drag = none
 }
 
 task start_each_hole_afresh {

@@ -200,7 +200,7 @@ test "a press on the range points the machine, and a drag on the machine moves i
   expect shown_aim(tab) == ["50 yd", "straight", "200 yd/s"] and saved_game(tab) == playing
 }
 
-test "a finger aims too, a second one is ignored, and an interrupted touch puts the aim back" {
+test "a finger aims too, and an interrupted touch puts the aim back" {
   set_time_limit(120s)
   tab = resume(after_a_volley([], []))
   tab.press("b")
@@ -208,10 +208,7 @@ test "a finger aims too, a second one is ignored, and an interrupted touch puts 
   slide(tab, -38.0, 400.0)
   tab.finger_up()
   touch(tab, 500.0, 400.0)
-  touch(tab, 200.0, 100.0, finger: 2)
   slide(tab, 500.0, 300.0)
-  slide(tab, 100.0, 100.0, finger: 2)
-  tab.finger_up(finger: 2)
   expect shown_aim(tab) == ["400 yd", "11° left", "200 yd/s"]
   tab.cancel_touch()
   expect shown_aim(tab) == ["400 yd", "straight", "200 yd/s"]

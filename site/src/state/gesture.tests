@@ -1,10 +1,12 @@
+import random
 import test_tabs { BrowserTab, css, wait }
 import ../helpers {
   after_a_volley, canvas, exact_game, marker_cards, on_a_phone, pixel_of, saved_game, shown_aim,
   slide, touch, guessed, ring_line, whole_volley,
 }
 import ../rules/game { Game }
-import ../rules/range { Across, Along, Mass }
+import ../rules/grip
+import ../rules/range { Mass }
 import ../rules/vector { Vector }
 
 with test_tabs
@@ -67,13 +69,11 @@ fn guess_and_aim(tab: BrowserTab) -> (Game, Text, List<Text>) {
   (saved_game(tab), tab.screen(), tab.texts(css(".selected .letter")))
 }
 
-data Spot { x: Along, y: Across }
-
 type Accident = finger_on_range | finger_beside_range | turn | turn_and_back
 
-fn cause(tab: BrowserTab, accident: Accident, spot: Spot) {
+fn cause(tab: BrowserTab, accident: Accident, spot: Vector) {
   match accident {
-    :finger_on_range => touch(tab, F64(spot.x), F64(spot.y), finger: 2)
+    :finger_on_range => touch(tab, spot.x, spot.y, finger: 2)
     :finger_beside_range => tab.finger_down(css("#task"), 20.0, 5.0, finger: 2)
     :turn | :turn_and_back => tab.resize(700, 390)
   }
@@ -81,33 +81,35 @@ fn cause(tab: BrowserTab, accident: Accident, spot: Spot) {
   if accident == :turn_and_back { tab.resize(390, 700) }
 }
 
-test "wherever a drag has got to, a second finger or a turn undoes it, and it does no more" (
-  from: Spot,
-  to: Spot,
-  other: Spot,
-  has_all_markers: Bool,
-  is_aiming: Bool,
-) {
+test "wherever a drag has got to, a second finger or a turn undoes it, and it does no more" {
   set_time_limit(240s)
-  tab = on_a_phone(seventh_hole(if has_all_markers { 3 } else { 2 }))
+  (marker_count, is_aiming) = each((2, false), (3, false), (3, true))
+  playing = seventh_hole(marker_count)
+  tab = on_a_phone(playing)
   if is_aiming { tab.press("b") }
   before = guess_and_aim(tab)
+  handle = if is_aiming { Vector { x: -38.0, y: 300.0 } } else { grip.knob(playing.markers[1]) }
+  var rng = random.new(marker_count)
   for accident in Accident.all {
-    touch(tab, F64(from.x), F64(from.y))
-    slide(tab, F64(to.x), F64(to.y))
-    cause(tab, accident, other)
-    slide(tab, F64(other.x), F64(other.y))
-    tab.finger_up()
+    spots = List.filled_by(3, _ => Vector { x: rng.float() * 900.0, y: rng.float() * 600.0 })
+    (to, other) = (spots[0], spots[1])
+    for from in [handle, spots[2]] {
+      touch(tab, from.x, from.y)
+      slide(tab, to.x, to.y)
+      cause(tab, accident, other)
+      slide(tab, other.x, other.y)
+      tab.finger_up()
 
-    // The gesture lasts until its last finger has lifted.
-    if accident is :finger_on_range | :finger_beside_range {
-      touch(tab, F64(to.x), F64(to.y))
-      slide(tab, F64(from.x), F64(from.y))
-      for finger in [2, 1] { tab.finger_up(finger: finger) }
+      // The gesture lasts until its last finger has lifted.
+      if accident is :finger_on_range | :finger_beside_range {
+        touch(tab, to.x, to.y)
+        slide(tab, from.x, from.y)
+        for finger in [2, 1] { tab.finger_up(finger: finger) }
+      }
+
+      tab.resize(390, 700)
+      expect (accident, guess_and_aim(tab)) == (accident, before)
     }
-
-    tab.resize(390, 700)
-    expect (accident, guess_and_aim(tab)) == (accident, before)
   }
 }
 

@@ -6,7 +6,7 @@ import ./aiming
 import ./session
 
 // Nothing is saved until the pointer lets go, so a drag that's interrupted leaves no mark.
-data Drag { pointer: Int, grip: Grip, marker: Mass }
+data Drag { pointer: Int, grip: Grip, marker: Mass, chosen_before: Int }
 
 var drag: Drag? = none
 var last_chosen = 0
@@ -66,7 +66,7 @@ pub fn press(pointer: Int, point: Vector, leeway: F64) {
   if @drag is some(held) and held.pointer != pointer { return }
   cancel_drag()
   taken = grip_at(@markers, point, leeway) else (grip_in_the_open(point) else return)
-  @drag = Drag { pointer, grip: taken, marker: taken.marker }
+  @drag = Drag { pointer, grip: taken, marker: taken.marker, chosen_before: @last_chosen }
   select(taken.index)
 }
 
@@ -97,7 +97,12 @@ pub fn let_go() {
 }
 
 pub fn interrupt(pointer: Int) {
-  if @drag?.pointer == pointer { cancel_drag() }
+  if @drag?.pointer == pointer { call_off() }
+}
+
+pub fn call_off() {
+  if @drag is some(held) { select(held.chosen_before) }
+  cancel_drag()
 }
 
 pub fn cancel_drag() { @drag = none }

@@ -47,14 +47,11 @@ test "a click off the range, or with the other button, places nothing" {
   expect marker_cards(tab) == []
 }
 
-test "a second finger is ignored, and an interrupted touch puts the marker back" {
+test "an interrupted touch puts the marker back" {
   tab = resume(game_after([50, 50]))
   tab.click("Add marker A")
   touch(tab, 450.0, 300.0)
-  touch(tab, 200.0, 100.0, finger: 2)
   slide(tab, 600.0, 300.0)
-  slide(tab, 100.0, 100.0, finger: 2)
-  tab.finger_up(finger: 2)
   expect marker_cards(tab) == ["A 600 yd out, center 50 Mt"]
   tab.cancel_touch()
   expect marker_cards(tab) == ["A 450 yd out, center 50 Mt"]

@@ -11,6 +11,7 @@ import ../rules/replay { replay_all }
 import ../rules/vector { Vector }
 import ../state/aiming
 import ../state/answer
+import ../state/gesture
 import ../state/guess
 import ../state/playback
 import ../state/session
@@ -33,6 +34,7 @@ pub view Stage() {
   var is_over_handle = false
 
   fn press(event: PointerEvent) {
+    if gesture.is_called_off { return }
     guess.press(event.id, point_of(event), leeway_of(event))
     aiming.press(event.id, point_of(event), leeway_of(event))
   }
