@@ -64,6 +64,8 @@ It's written in Stet, whose pages are experimental. It has only been tried in Ch
   screen. The markers, or the aim, go back to how they were before the first touch, and that gesture
   does nothing more until its last finger has lifted. The range doesn't zoom while you guess or aim.
   The page's own changes of layout don't call off a drag.
+- A swipe that scrolls leaves every slider as it was, the replay's too. A tap sets a slider as the
+  finger lifts, and a drag along it sets it as it goes. A second finger or a turn puts it back.
 
 ## The rules, and how they're kept
 

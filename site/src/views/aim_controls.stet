@@ -3,6 +3,7 @@ import icons { Icon }
 import ../rules/aim { Aim }
 import ../state/aiming
 import ../words
+import ./slider { Slider }
 
 pub view AimControls() {
   live ball = aiming.current
@@ -61,14 +62,13 @@ view Setting(
     <button class="icon" aria-label={less} on.click={on.step(-1)}>
       <Icon name={icons.minus}/>
     </button>
-    <input
-      type="range"
+    <Slider
       aria-label={name}
       aria-valuetext={shown}
       min={least}
       max={most}
-      value={number}
-      on.input={on.set(value)}
+      number={F64(number)}
+      on.set={on.set(value.to_int() else return)}
       on.keydown={if event.key.starts_with("Arrow") { event.stop_propagation() }}
     />
     <button class="icon" aria-label={more} on.click={on.step(1)}><Icon name={icons.plus}/></button>

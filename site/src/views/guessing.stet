@@ -11,6 +11,7 @@ import ../state/session
 import ../words
 import ./aim_controls { AimControls }
 import ./own_balls { OwnBalls }
+import ./slider { Slider }
 
 pub view Guessing() {
   live hole = session.current.hole
@@ -87,7 +88,11 @@ view MarkerCard(index: Int, marker: Mass) {
   live letter = words.letter(index)
   live is_selected = guess.selected == index
 
-  <li class.selected={@is_selected} on.focusin={guess.select(index)} on.click={guess.select(index)}>
+  <li
+    class.selected={@is_selected}
+    on.focusin={guess.select(index)}
+    on.mousedown={guess.select(index)}
+  >
     <span class="letter">{@letter}</span>
     <span class="place">{words.place(marker)}</span>
     // The key replaces the button when a marker goes, so a double click can't take the next one.
@@ -99,13 +104,12 @@ view MarkerCard(index: Int, marker: Mass) {
     >
       <Icon name={icons.x}/>
     </button>
-    <input
-      type="range"
+    <Slider
       aria-label="Weight of marker {@letter}"
       min={range.lightest}
       max={range.heaviest}
-      value={marker.weight}
-      on.input={guess.put(index, Mass { ..marker, weight: value })}
+      number={F64(marker.weight)}
+      on.set={guess.put(index, Mass { ..marker, weight: value.to_int() else return })}
       on.keydown={if @is_selected and event.key.starts_with("Arrow") { event.stop_propagation() }}
     />
     <span class="weight">"{marker.weight} Mt"</span>

@@ -40,6 +40,15 @@ test "once every marker is out, a click fetches the selected one" {
   expect marker_cards(tab) == ["A 450 yd out, 150 left 50 Mt"]
 }
 
+test "a click or a tap on a marker's card selects it" {
+  tab = resume(game_after([50, 50]))
+  for _ in 0..2 { tab.press("a") }
+  tab.click(css(".letter", text: "A"))
+  expect tab.texts(css(".selected .letter")) == ["A"]
+  tab.tap(css(".letter", text: "B"))
+  expect tab.texts(css(".selected .letter")) == ["B"]
+}
+
 test "a click off the range, or with the other button, places nothing" {
   tab = resume(Game(42))
   click_range(tab, -40.0, 100.0)

@@ -9,6 +9,7 @@ import ../state/answer
 import ../state/session
 import ../words
 import ./own_balls { OwnBalls }
+import ./slider { Slider }
 
 pub view Review(score: Points) {
   live grade = grade_of(score)
@@ -46,14 +47,13 @@ view ReplayControls() {
     <button class="icon" aria-label={@label} on.click={playback.toggle()}>
       <Icon name={if playback.is_running { icons.pause } else { icons.play }}/>
     </button>
-    <input
-      type="range"
+    <Slider
       aria-label="Replay position"
       min="0"
       max="100"
       step="0.5"
-      value={playback.percent}
-      on.input={playback.seek(value)}
+      number={playback.percent}
+      on.set={playback.seek(value)}
     />
   </div>
   <p class="legend">

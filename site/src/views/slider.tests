@@ -47,7 +47,7 @@ fn have(tab: BrowserTab, slider: Str, accident: Accident) {
   if accident == :interruption { return tab.cancel_touch() }
   if accident == :pinch_along { tab.finger_down(slider, 100.0, 8.0, finger: 2) }
   if accident == :turn { tab.resize(700, 390) }
-  tab.finger_move(slider, 15.0, 8.0)
+  if accident == :turn { slide(tab, 400.0, 300.0) } else { tab.finger_move(slider, 15.0, 8.0) }
   tab.finger_up()
   if accident == :pinch_along { tab.finger_move(slider, 130.0, 8.0, finger: 2) }
   if accident == :pinch_from_range { slide(tab, 400.0, 300.0, finger: 2) }
