@@ -1,6 +1,8 @@
-import test_tabs { BrowserTab, css, wait }
+import json
+import test_tabs { BoundingBox, BrowserTab, css, wait }
 import ../helpers {
-  exact_game, marker_cards, on_a_phone, resume, saved_game, shown_aim, whole_volley,
+  after_a_volley, canvas, exact_game, game_after, guessed, marker_cards, on_a_phone, resume,
+  saved_game, shown_aim, whole_volley,
 }
 import ../rules/game { Game }
 import ../rules/range { Mass }
@@ -106,4 +108,85 @@ test "a double tap on a message's OK leaves the marker where it was" {
 
   press_twice(tab, middle_of(tab, css(".toast button", showing: "OK")), is_finger: true, gap: 400ms)
   expect saved_game(tab) == exact_game() and tab.count(css(".toast")) == 0
+}
+
+type Screen = first | guessing | aiming | replay | scorecard | help | question | message
+
+// Opens a screen afresh, and gives a selector for the part of it that's in front.
+fn open_screen(tab: BrowserTab, screen: Screen) -> Text {
+  var playing = guessed([50, 50], [(0, 0, 0), (90, 0, 0)])
+  expect playing.use_volley()
+  if screen == :guessing { playing.remove_marker(0) }
+  if screen == :replay { expect playing.lock_in() }
+  tab.store(:local, "game", if screen == :first { none } else { some(json.encode(playing)) })
+  tab.visit(if screen is :first | :question { "/?course=7" } else { "/" })
+  if screen == :aiming { tab.press("b") }
+  if screen == :help { tab.press("?") }
+  if screen is :scorecard | :message { tab.press_in("Scorecard", "enter") }
+  if screen == :message {
+    tab.press_in("Copy a challenge", "enter")
+    tab.press_in("Close", "enter")
+  }
+
+  wait(600ms)
+  match screen {
+    :scorecard | :help | :question => "dialog"
+    :message => ".toast"
+    else => "body"
+  }
+}
+
+// These stay where they are, and are meant to count every press.
+const repeating = ".setting *, .replay *, .shots *, [aria-label^='Turn the sound']"
+
+test "after any button, no press near it does anything unless it's on a control that was there" {
+  set_time_limit(240s)
+  (screen, is_finger) = (each(Screen.all), each(false, true))
+  tab = if is_finger { on_a_phone(Game(42)) } else { resume(Game(42)) }
+  if is_finger { tab.resize(390, 860) }
+  tab.set_frame_rate(2)
+  front = open_screen(tab, screen)
+  buttons = tab.bounding_boxes(css("{front} button:enabled:not({repeating})"))
+  controls = tab.bounding_boxes(css("{front} :is(button:enabled, input, canvas)"))
+  for button in buttons {
+    _ = open_screen(tab, screen)
+    middle = Vector { x: button.x + button.width / 2.0, y: button.y + button.height / 2.0 }
+    press_at(tab, middle, is_finger: is_finger)
+    after_one = (tab.stored(:local, "game"), tab.screen())
+    for (x, y) in [(0.0, 0.0), (0.0, 14.0), (-20.0, -20.0), (0.0, 28.0), (14.0, -14.0)] {
+      at = middle + Vector { x, y }
+      fingertip = BoundingBox { x: at.x - 4.0, y: at.y - 4.0, width: 8.0, height: 8.0 }
+      if at.y < 0.0 or controls.any(other => other != button and other.overlaps(fingertip)) {
+        continue
+      }
+
+      press_at(tab, at, is_finger: is_finger)
+      expect (at, tab.stored(:local, "game"), tab.screen()) == (at, after_one.0, after_one.1)
+    }
+  }
+}
+
+test "a double click outside a dialog only closes it" {
+  set_time_limit(120s)
+  is_finger = each(false, true)
+  tab = resume(exact_game())
+  tab.click("Scorecard")
+  press_twice(tab, Vector { x: 200.0, y: 400.0 }, is_finger: is_finger)
+  expect not tab.is_visible("Close") and saved_game(tab) == exact_game()
+}
+
+test "a press on a control that was there already works at once, however near" {
+  set_time_limit(120s)
+  is_finger = each(false, true)
+  tab = on_a_phone(after_a_volley([], []))
+  add = tab.bounding_box("Add marker A")
+  press_at(tab, Vector { x: 200.0, y: add.y + 3.0 }, is_finger: is_finger)
+  press_at(tab, Vector { x: 200.0, y: add.y - 25.0 }, is_finger: is_finger)
+  wait(1s)
+  between = middle_of(tab, "Turn right").toward(middle_of(tab, "Faster"), 0.5)
+  for aside in [10.0, -10.0, 10.0, 10.0] {
+    press_at(tab, between + Vector { y: aside }, is_finger: is_finger)
+  }
+
+  expect saved_game(tab).markers.size == 1 and shown_aim(tab) == ["300 yd", "1° right", "203 yd/s"]
 }
