@@ -60,6 +60,10 @@ It's written in Stet, whose pages are experimental. It has only been tried in Ch
 
 ## Presses that weren't meant
 
+- When pressing a button uncovers or brings up something else, a second press on that within half a
+  second and 30 pixels does nothing, by mouse or finger. A press elsewhere works at once, even on a
+  near control that was there already, and the aim's − and + count every press. A press outside a
+  dialog, which closes it, counts as one on a button.
 - A second finger calls off a drag, even if one of the two is beside the range. So does turning the
   screen. The markers, or the aim, go back to how they were before the first touch, and that gesture
   does nothing more until its last finger has lifted. The range doesn't zoom while you guess or aim.

@@ -143,7 +143,10 @@ test "after any button, no press near it does anything unless it's on a control 
   set_time_limit(240s)
   (screen, is_finger) = (each(Screen.all), each(false, true))
   tab = if is_finger { on_a_phone(Game(42)) } else { resume(Game(42)) }
-  if is_finger { tab.resize(390, 860) }
+  if is_finger {
+    tab.resize(390, if screen == :replay { 1100 } else { 860 })
+  }
+
   tab.set_frame_rate(2)
   front = open_screen(tab, screen)
   buttons = tab.bounding_boxes(css("{front} button:enabled:not({repeating})"))
@@ -155,8 +158,17 @@ test "after any button, no press near it does anything unless it's on a control 
     after_one = (tab.stored(:local, "game"), tab.screen())
     for (x, y) in [(0.0, 0.0), (0.0, 14.0), (-20.0, -20.0), (0.0, 28.0), (14.0, -14.0)] {
       at = middle + Vector { x, y }
-      fingertip = BoundingBox { x: at.x - 4.0, y: at.y - 4.0, width: 8.0, height: 8.0 }
-      if at.y < 0.0 or controls.any(other => other != button and other.overlaps(fingertip)) {
+
+      // The browser gives a control a tap that only just misses it.
+      reach = if is_finger { 10.0 } else { 1.0 }
+      touched = BoundingBox {
+        x: at.x - reach,
+        y: at.y - reach,
+        width: 2.0 * reach,
+        height: 2.0 * reach,
+      }
+
+      if at.y < 0.0 or controls.any(other => other != button and other.overlaps(touched)) {
         continue
       }
 

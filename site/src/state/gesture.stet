@@ -2,6 +2,7 @@
 // player can't have meant, wherever on the page it began.
 import browser
 import ./aiming
+import ./double_press
 import ./guess
 
 // Half a turn changes only the angle, and a window can change its shape without it.
@@ -16,8 +17,9 @@ pub var is_called_off = false
 // These listeners capture, so they hear a press before whatever it lands on.
 pub fn watch() {
   window.on_pointerdown(event => press(event), capture: true)
-  window.on_pointerup(_ => lift(), capture: true)
-  window.on_pointercancel(_ => lift(), capture: true)
+  window.on_pointerup(event => lift(event), capture: true)
+  window.on_pointercancel(event => lift(event), capture: true)
+  window.on_click(event => click(event), capture: true)
   window.on_resize(_ => call_off_if_turned())
   window.screen.orientation.on_change(_ => call_off_if_turned())
 }
@@ -25,14 +27,27 @@ pub fn watch() {
 // A finger is primary only if no other is down.
 fn press(event: browser.PointerEvent) {
   if event.pointer_type == "touch" and not event.is_primary { return call_off() }
-  @is_called_off = false
+  @is_called_off = double_press.is_stray(event)
   @first_facing = facing()
+  if @is_called_off { swallow(event) }
+}
+
+// A click that a key made has no `detail`, and is no part of a gesture.
+fn click(event: browser.PointerEvent) {
+  if event.detail == 0 { return }
+  if @is_called_off { swallow(event) } else { double_press.note_click(event) }
+}
+
+fn swallow(event: Event) {
+  event.prevent_default()
+  event.stop_propagation()
 }
 
 // The browser tells of a turn only at its next frame, and a finger may lift before that.
-fn lift() {
+fn lift(event: browser.PointerEvent) {
   call_off_if_turned()
   @first_facing = none
+  double_press.note_lift(event)
 }
 
 fn facing() -> Facing {

@@ -67,10 +67,23 @@ view Volleys() {
       </button>
       <button class="second" on.click={moves.cancel_aiming()}>"Cancel"</button>
     } else {
-      <button id="hit" class="hit" disabled={not moves.can_hit} on.click={moves.hit()}>
+      // Stet's own guard would drop a quick tap on these just after one on Add marker.
+      <button
+        id="hit"
+        data-allow-double-press=""
+        class="hit"
+        disabled={not moves.can_hit}
+        on.click={moves.hit()}
+      >
         <Icon name={icons.play}/>"Hit the balls"
       </button>
-      <button id="aim" class="second" disabled={not moves.can_aim} on.click={moves.start_aiming()}>
+      <button
+        id="aim"
+        data-allow-double-press=""
+        class="second"
+        disabled={not moves.can_aim}
+        on.click={moves.start_aiming()}
+      >
         <Icon name={icons.crosshair}/>"Aim my own ball"
       </button>
     }
