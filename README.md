@@ -229,6 +229,11 @@ that it had begun.
   **This has been tried only in headless Chromium 156 on Linux,** and not in Safari or Firefox, or
   on a phone.
 
+**A double click on a button, a pinch, a turn of the phone or a scroll never changes your guess or
+aim by accident.** This is only tested, with Chromium's emulated touches and never on a real phone.
+The tests press on and around the buttons of each screen, call off drags from all over the range,
+and try each slider.
+
 **The range comes back by itself after the browser restarts its graphics.** This is only tested.
 test/graphics_reset.mjs restarts Chromium's real graphics process, and compares every pixel.
 
@@ -237,9 +242,17 @@ dismissed. A new one replaces the last of its kind, so they don't pile up, and o
 about a refused copy stays until it's dismissed. This is only tested, on seven sizes of screen.
 
 **The rest of the page is only tested.** Page tests read back the scores and lists. They also try
-interrupted drags, double clicks in the panel and the header, two tabs, reloads, full storage and a
-small phone, that the controls fit at 390 by 700, and that the keys can make any guess or aim that
-the mouse can. REVIEWS.md lists the known bugs.
+interrupted drags, two tabs, reloads, full storage and a small phone, that the controls fit at 390
+by 700, and that the keys can make any guess or aim that the mouse can.
+
+## Limits
+
+- Every ring can stay on for a poor guess, even one that takes two asteroids for one.
+- The letter keys need a Latin layout.
+- The header overflows on some small phones held sideways.
+- A light contrast theme makes the balls faint.
+
+REVIEWS.md has an example of each.
 
 ## Rules where the brief is silent
 
@@ -267,6 +280,8 @@ what the page remembers, paint/ draws the canvas, views/ has the markup, and wor
 phrases. A change to the physics or to rules/course.stet changes what each course number means,
 and the fingerprints in rules/course.tests then fail. Notes, copied text and the canvas's words
 leave by the ports Speaker, Copier and Lettering, where tests can fake the browser.
+state/gesture.stet hears every press first, and calls off those that weren't meant. A slider has to
+be views/slider.stet's, since the browser's own is moved by a scroll.
 
 The page uses Stet's look, icons, dialogs, toasts, tooltips, shortcuts and data table. It leaves out
 extra/gestures, which pans and zooms a whole picture, since the range stays still and a drag holds

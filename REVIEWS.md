@@ -1,5 +1,8 @@
 # Reviews
 
+Each is of the game as it was then. Bugs 1 and 3 have since been mended, and so have the pinch, the
+turn, the scroll and the ring that came off at the edge. README.md gives today's limits.
+
 ## 2027-01-09, at b805a9b
 
 I played the built site in headless Chromium, with mouse, touch and key events, on screens from
