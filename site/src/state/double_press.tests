@@ -1,8 +1,8 @@
 import json
 import test_tabs { BoundingBox, BrowserTab, css, wait }
 import ../helpers {
-  after_a_volley, canvas, exact_game, game_after, guessed, marker_cards, on_a_phone, resume,
-  saved_game, shown_aim, whole_volley,
+  after_a_volley, exact_game, guessed, marker_cards, on_a_phone, resume, saved_game, shown_aim,
+  whole_volley,
 }
 import ../rules/game { Game }
 import ../rules/range { Mass }

@@ -1,8 +1,8 @@
 import random
 import test_tabs { BrowserTab, css, wait }
 import ../helpers {
-  after_a_volley, canvas, exact_game, marker_cards, on_a_phone, pixel_of, saved_game, shown_aim,
-  slide, touch, guessed, ring_line, whole_volley,
+  after_a_volley, canvas, exact_game, guessed, marker_cards, on_a_phone, pixel_of, ring_line,
+  saved_game, shown_aim, slide, touch, whole_volley,
 }
 import ../rules/game { Game }
 import ../rules/grip

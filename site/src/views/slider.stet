@@ -20,7 +20,7 @@ pub view Slider(number: F64, on.set: F64, ...input) {
     if @touch is not none { @touch = :called_off }
   }
 
-  // The browser goes on moving a slider after a pointercancel, so a touch lasts until its touchend.
+  // A finger is still on the slider after a pointercancel, so a touch lasts until its touchend.
   fn lift(event: Event?) {
     if @touch is some(:waiting(asked)) { on.set(asked) }
     if event?.as<TouchEvent>() is some(lifted) and lifted.target_touches.is_empty() {
