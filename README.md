@@ -229,8 +229,8 @@ that it had begun.
   **This has been tried only in headless Chromium 156 on Linux,** and not in Safari or Firefox, or
   on a phone.
 
-**A double click on a button, a pinch, a turn of the phone or a scroll never changes your guess or
-aim by accident.** This is only tested, with Chromium's emulated touches and never on a real phone.
+**Presses that weren't meant are dropped or undone, as given above.** This is only tested, with
+Chromium's emulated touches and never on a real phone.
 The tests press on and around the buttons of each screen, call off drags from all over the range,
 and try each slider.
 
@@ -247,12 +247,16 @@ by 700, and that the keys can make any guess or aim that the mouse can.
 
 ## Limits
 
-- Every ring can stay on for a poor guess, even one that takes two asteroids for one.
-- The letter keys need a Latin layout.
-- The header overflows on some small phones held sideways.
-- A light contrast theme makes the balls faint.
-
-REVIEWS.md has an example of each.
+- Every ring can stay on for a poor guess. On course 82's hole 1, a marker at 712, 532, 56 gives
+  "4 of 4" and scores 16. On course 42's hole 6, one marker at 538, 246, 94 passes for two asteroids.
+- The letter keys need a Latin layout. On a Russian one, H, A and the comma do nothing.
+- The header overflows on some small phones held sideways. At 640 by 360, the help's button is off
+  the screen.
+- A light contrast theme makes the balls faint, since they stay pale gold on a white range.
+- A double tap that slips onto a control that was there already does work that control. On a phone,
+  one on "Add marker B" that slips 20 pixels up can set A's weight.
+- The thin pink line from a ball to its ring may stretch briefly as either fades at the edge, even
+  on a shot that stays together.
 
 ## Rules where the brief is silent
 
