@@ -1,8 +1,8 @@
 import json
 import test_tabs { BoundingBox, BrowserTab, css, open_blank_tab, open_tab, wait }
-import ./helpers {
-  canvas, game_after, guessed, is_gold, open_old_seventh_hole, pixel_of, resume, whole_volley,
-}
+import ./helpers/games { game_after, guessed, old_seventh_hole }
+import ./helpers/pixels { canvas, is_gold, pixel_of }
+import ./helpers/tabs { open_saved, phone, resume, whole_volley }
 import ./rules/course { round_at }
 import ./rules/flight { fly }
 import ./rules/game { Game }
@@ -86,11 +86,7 @@ fn expect_in_view(tab: BrowserTab, targets: [Text]) {
 
 test "at 390 by 700, the range and the controls for guessing or aiming need no scrolling" {
   set_time_limit(120s)
-  tab = open_blank_tab()
-  if each(false, true) { tab.add_touch_screen() }
-  open_old_seventh_hole(tab)
-  tab.resize(390, 700)
-  wait(200ms)
+  tab = open_saved(phone(has_touch_screen: each(false, true)), old_seventh_hole)
   for letter in ["A", "B", "C"] {
     expect tab.texts(css(".selected .letter")) == [letter]
     expect_in_view(tab, [
@@ -129,10 +125,7 @@ test "at 390 by 700, the range and the controls for guessing or aiming need no s
 
 test "at 390 by 700, the count of rings is in view with the range and the controls" {
   set_time_limit(120s)
-  tab = open_blank_tab()
-  if each(false, true) { tab.add_touch_screen() }
-  open_old_seventh_hole(tab)
-  tab.resize(390, 700)
+  tab = open_saved(phone(has_touch_screen: each(false, true)), old_seventh_hole)
   tab.click("Hit the balls")
   wait(whole_volley)
   expect_in_view(tab, [

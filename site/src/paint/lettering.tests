@@ -1,14 +1,15 @@
 import test_tabs { BrowserTab, css, open_blank_tab, wait }
-import ../helpers {
-  after_a_volley, aim_at, canvas, game_after, guessed, is_pink, longest_volley,
-  open_old_seventh_hole, own_ball_list, point_at, resume, saved_game, whole_volley,
+import ../helpers/games { after_a_volley, game_after, guessed, old_seventh_hole }
+import ../helpers/pixels { camera_of, canvas, is_pink }
+import ../helpers/presses { aim_at, point_at }
+import ../helpers/tabs {
+  longest_volley, open_saved, own_ball_list, resume, saved_game, whole_volley,
 }
 import ../rules/aim { Aim }
 import ../rules/course
 import ../rules/grip
 import ../rules/range { Mass }
 import ../rules/replay { replay_all }
-import ./camera { Camera }
 
 with test_tabs, Lettering = Reader {}
 
@@ -30,8 +31,7 @@ fn read_range(tab: BrowserTab, screen: (Int, Int)) -> List<Word> {
   earlier = Lettering.write.calls.size
   tab.resize(screen.0, screen.1)
   wait(1s)
-  box = tab.bounding_box(canvas())
-  fitted = Camera { width: box.width, height: box.height }
+  fitted = camera_of(tab)
   Lettering.write.calls[earlier..].map(call => Word {
     text: call.args.text,
     at: fitted.to_range(call.args.at),
@@ -156,8 +156,7 @@ test "a pink dot has its shot's number, from the moment that it appears" {
 
 test "an older game takes four own balls, and then no number in its replay overlaps another" {
   set_time_limit(240s)
-  tab = open_blank_tab()
-  open_old_seventh_hole(tab)
+  tab = open_saved(open_blank_tab(), old_seventh_hole)
   tab.set_frame_rate(5)
   expect tab.is_visible("4 volleys left") and own_ball_list(tab) == []
   expect tab.count(css(".strip .played")) == 6 and tab.count(css(".markers .weight")) == 3
@@ -187,12 +186,11 @@ test "an older game takes four own balls, and then no number in its replay overl
   replays = replay_all(shots, round.asteroids, saved_game(tab).markers)
   for screen in [(390, 700), (1280, 800)] {
     numbers = numbers_in(read_range(tab, screen))
-    box = tab.bounding_box(canvas())
-    fitted = Camera { width: box.width, height: box.height }
+    fitted = camera_of(tab)
     expect numbers.size == 18
     for index, number in numbers {
       at = fitted.to_screen(number.at)
-      expect 9.9 < at.x < box.width - 9.9 and 9.9 < at.y < box.height - 9.9
+      expect 9.9 < at.x < fitted.width - 9.9 and 9.9 < at.y < fitted.height - 9.9
       expect numbers[..index].all(other => fitted.to_screen(other.at).distance_to(at) > 19.9)
     }
 

@@ -1,9 +1,9 @@
 // What's painted, and heard, while an own ball is aimed and while it flies.
 import test_tabs { BrowserTab, css, wait }
-import ../helpers {
-  after_a_volley, aim_at, color_on_range, colors_at, has_ring, is_blue, is_violet, resume,
-  whole_volley,
-}
+import ../helpers/games { after_a_volley }
+import ../helpers/pixels { color_on_range, colors_at, has_ring, is_blue, is_violet }
+import ../helpers/presses { aim_at }
+import ../helpers/tabs { resume, whole_volley }
 import ../rules/course
 import ../state/speaker { Note, Speaker }
 

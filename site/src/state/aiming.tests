@@ -1,8 +1,10 @@
 import json
 import test_tabs { BrowserTab, css, open_tab, wait }
-import ../helpers {
-  after_a_volley, aim_at, click_range, game_after, is_aiming, is_gold, is_violet, marker_cards,
-  own_ball_list, point_at, resume, saved_game, shown_aim, slide, touch, whole_volley,
+import ../helpers/games { after_a_volley, game_after }
+import ../helpers/pixels { is_gold, is_violet }
+import ../helpers/presses { aim_at, click_range, point_at, slide, touch }
+import ../helpers/tabs {
+  is_aiming, marker_cards, own_ball_list, resume, saved_game, shown_aim, whole_volley,
 }
 import ../rules/course
 import ../rules/flight { fly }

@@ -1,5 +1,6 @@
 import test_tabs { BoundingBox, BrowserTab, css, wait }
-import ../helpers { guessed, resume }
+import ../helpers/games { guessed }
+import ../helpers/tabs { resume }
 
 with test_tabs, Copier = WillingCopier {}
 

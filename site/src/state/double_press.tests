@@ -1,9 +1,7 @@
 import json
 import test_tabs { BoundingBox, BrowserTab, css, wait }
-import ../helpers {
-  after_a_volley, exact_game, guessed, marker_cards, on_a_phone, resume, saved_game, shown_aim,
-  whole_volley,
-}
+import ../helpers/games { after_a_volley, exact_game, guessed }
+import ../helpers/tabs { marker_cards, on_a_phone, resume, saved_game, shown_aim, whole_volley }
 import ../rules/game { Game }
 import ../rules/range { Mass }
 import ../rules/vector { Vector }

@@ -1,9 +1,9 @@
 import random
 import test_tabs { BrowserTab, css, wait }
-import ../helpers {
-  after_a_volley, canvas, exact_game, guessed, marker_cards, on_a_phone, pixel_of, ring_line,
-  saved_game, shown_aim, slide, touch, whole_volley,
-}
+import ../helpers/games { after_a_volley, exact_game, guessed }
+import ../helpers/pixels { canvas, pixel_of }
+import ../helpers/presses { slide, touch }
+import ../helpers/tabs { marker_cards, on_a_phone, ring_line, saved_game, shown_aim, whole_volley }
 import ../rules/game { Game }
 import ../rules/grip
 import ../rules/range { Mass }
@@ -57,7 +57,7 @@ test "turning the phone with a finger on the marker leaves it where it was" {
 }
 
 // The seventh hole after a volley, with this many of its three markers out.
-fn seventh_hole(marker_count: Int) -> Game {
+fn partly_marked(marker_count: Int) -> Game {
   var playing = guessed(List.filled(6, 50), List.filled(3, (0, 0, 0)))
   for _ in marker_count..3 { playing.remove_marker(0) }
   expect playing.use_volley()
@@ -84,7 +84,7 @@ fn cause(tab: BrowserTab, accident: Accident, spot: Vector) {
 test "wherever a drag has got to, a second finger or a turn undoes it, and it does no more" {
   set_time_limit(240s)
   (marker_count, is_aiming) = each((2, false), (3, false), (3, true))
-  playing = seventh_hole(marker_count)
+  playing = partly_marked(marker_count)
   tab = on_a_phone(playing)
   if is_aiming { tab.press("b") }
   before = guess_and_aim(tab)

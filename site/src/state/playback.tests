@@ -1,9 +1,9 @@
 import json
 import test_tabs { BrowserTab, css, open_tab, wait }
-import ../helpers {
-  after_a_volley, aim_at, game_after, guessed, is_pink, longest_volley, point_at, resume, ring_line,
-  saved_game, whole_volley,
-}
+import ../helpers/games { after_a_volley, game_after, guessed }
+import ../helpers/pixels { is_pink }
+import ../helpers/presses { aim_at, point_at }
+import ../helpers/tabs { longest_volley, resume, ring_line, saved_game, whole_volley }
 import ../rules/aim { Aim }
 import ../rules/flight { fly }
 import ../rules/game { Game }

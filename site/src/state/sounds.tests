@@ -1,5 +1,6 @@
 import test_tabs { open_tab, wait }
-import ../helpers { guessed, resume, whole_volley }
+import ../helpers/games { guessed }
+import ../helpers/tabs { resume, whole_volley }
 
 with test_tabs, Speaker = Listener {}
 

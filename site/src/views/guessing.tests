@@ -1,9 +1,9 @@
 import json
 import test_tabs { css, wait }
-import ../helpers {
-  canvas, click_range, color_on_range, game_after, is_blue, marker_cards, point_at, resume, slide,
-  touch, whole_volley,
-}
+import ../helpers/games { game_after }
+import ../helpers/pixels { canvas, color_on_range, is_blue }
+import ../helpers/presses { click_range, point_at, slide, touch }
+import ../helpers/tabs { marker_cards, resume, whole_volley }
 import ../rules/flight { fly }
 import ../rules/game { Game }
 import ../rules/vector { Vector }

@@ -1,6 +1,7 @@
 import json
 import test_tabs { css, open_blank_tab, open_tab, wait }
-import ../helpers { click_range, marker_cards }
+import ../helpers/presses { click_range }
+import ../helpers/tabs { marker_cards }
 import ../rules/game { Game }
 
 with test_tabs

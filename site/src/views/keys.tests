@@ -1,8 +1,8 @@
 import json
 import test_tabs { css, wait }
-import ../helpers {
-  after_a_volley, game_after, is_aiming, marker_cards, point_at, resume, whole_volley,
-}
+import ../helpers/games { after_a_volley, game_after }
+import ../helpers/presses { point_at }
+import ../helpers/tabs { is_aiming, marker_cards, resume, whole_volley }
 import ../rules/game { Game }
 import ../rules/range { Mass }
 

@@ -1,9 +1,8 @@
 import json
 import test_tabs { css, wait }
-import ../helpers {
-  after_a_volley, is_blue, is_gold, is_pink, is_violet, own_ball_list, resume, saved_game,
-  whole_volley,
-}
+import ../helpers/games { after_a_volley }
+import ../helpers/pixels { is_blue, is_gold, is_pink, is_violet }
+import ../helpers/tabs { own_ball_list, resume, saved_game, whole_volley }
 import ../rules/aim { Aim }
 import ../rules/course
 import ../rules/flight { fly }

@@ -1,8 +1,9 @@
 import json
 import test_tabs { css, open_tab, wait }
-import ../helpers {
-  click_range, color_on_range, game_after, guessed, is_blue, is_gold, is_pink, point_at, resume,
-}
+import ../helpers/games { game_after, guessed }
+import ../helpers/pixels { color_on_range, is_blue, is_gold, is_pink }
+import ../helpers/presses { click_range, point_at }
+import ../helpers/tabs { resume }
 import ../rules/flight { fly }
 import ../rules/game { Game }
 import ../rules/range { Mass }

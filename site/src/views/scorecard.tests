@@ -1,15 +1,13 @@
 import json
 import test_tabs { css, open_tab, wait }
-import ../helpers { click_range, game_after, guessed, resume, whole_volley }
+import ../helpers/games { game_after, guessed }
+import ../helpers/presses { click_range }
+import ../helpers/tabs { resume, saved_game, whole_volley }
 import ../rules/game { Game }
 
 with test_tabs
 
 const eight_holes: List<Int> = [96, 88, 70, 69, 49, 3, 85, 72]
-
-fn saved_game(tab: test_tabs.BrowserTab) -> Game {
-  json.decode<Game>(tab.stored(:local, "game") else "")
-}
 
 test "the strip has each hole's result and their total" {
   tab = resume(game_after([96, 30, 55]))

@@ -1,19 +1,13 @@
 import test_tabs { BrowserTab, css, open_blank_tab, wait }
-import ../helpers { marker_cards, open_old_seventh_hole, saved_game, slide, touch }
+import ../helpers/games { old_seventh_hole }
+import ../helpers/presses { slide, touch }
+import ../helpers/tabs { marker_cards, open_saved, phone, saved_game }
 
 with test_tabs
 
-fn seventh_hole_on_a_phone() -> BrowserTab {
-  tab = open_blank_tab()
-  tab.add_touch_screen()
-  tab.resize(390, 700)
-  open_old_seventh_hole(tab)
-  tab
-}
-
 test "a swipe from a slider scrolls the page and leaves the weight, and a tap there sets it" {
   set_time_limit(120s)
-  tab = seventh_hole_on_a_phone()
+  tab = open_saved(phone(), old_seventh_hole)
   slider = "Weight of marker C"
   box = tab.bounding_box(slider)
   tab.finger_down(slider, 25.0, box.height / 2.0)
@@ -58,7 +52,7 @@ fn have(tab: BrowserTab, slider: Str, accident: Accident) {
 test "only a tap or a drag along it sets any slider, and not a scroll, a pinch or a turn" {
   set_time_limit(240s)
   (keys, count): (List<Text>, Int) = each(([], 3), (["b"], 3), (["l", "r"], 1))
-  tab = seventh_hole_on_a_phone()
+  tab = open_saved(phone(), old_seventh_hole)
   tab.set_frame_rate(5)
   for key in keys {
     tab.press(key)

@@ -1,8 +1,7 @@
 import test_tabs { BrowserTab, TestColor, wait }
-import ../helpers {
-  canvas, color_on_range, colors_at, game_after, guessed, has_ring, is_blue, is_gold, is_pink,
-  resume, whole_volley,
-}
+import ../helpers/games { game_after, guessed }
+import ../helpers/pixels { canvas, color_on_range, colors_at, has_ring, is_blue, is_gold, is_pink }
+import ../helpers/tabs { resume, whole_volley }
 import ../rules/flight { fly }
 import ../rules/game { Game }
 import ../rules/range { Mass }
