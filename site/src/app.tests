@@ -1,9 +1,8 @@
 import json
 import test_tabs { BoundingBox, BrowserTab, css, open_blank_tab, open_tab, wait }
-import ./helpers/games { game_after, guessed, old_seventh_hole }
+import ./helpers/games { first_hole, game_after, guessed, old_seventh_hole }
 import ./helpers/pixels { canvas, is_gold, pixel_of }
 import ./helpers/tabs { open_saved, phone, resume, whole_volley }
-import ./rules/course { round_at }
 import ./rules/flight { fly }
 import ./rules/game { Game }
 import ./rules/vector { Vector }
@@ -12,8 +11,7 @@ with test_tabs
 
 test "a ball follows its real flight, and leaves no trail" {
   set_time_limit(120s)
-  round = round_at(42, 1)
-  point = fly(round.shots[0], round.asteroids).at(120)
+  point = fly(first_hole.shots[0], first_hole.asteroids).at(120)
   tab = resume(Game(42))
   tab.set_frame_rate(30)
   tab.click("Hit the balls")

@@ -10,6 +10,8 @@ pub const seventh_hole = round_at(42, 7)
 
 // This is spelled out, and not taken from `first_hole`, so that tests notice if the course changes.
 pub const first_asteroid = Mass { x: 717, y: 300, weight: 68 }
+pub const asteroid_x = F64(first_asteroid.x)
+pub const asteroid_y = F64(first_asteroid.y)
 
 // This is where Add marker A puts it, which is far from the first asteroid.
 pub const marker_a = Mass { x: 450, y: 300, weight: 50 }

@@ -1,5 +1,6 @@
 import test_tabs { BrowserTab, css, open_blank_tab, wait }
-import ../helpers/games { after_a_volley, game_after, guessed, old_seventh_hole }
+import ../helpers/fakes { Reader }
+import ../helpers/games { after_a_volley, first_asteroid, guessed, marked, old_seventh_hole }
 import ../helpers/pixels { camera_of, canvas, is_pink }
 import ../helpers/presses { aim_at, point_at }
 import ../helpers/tabs {
@@ -12,12 +13,6 @@ import ../rules/range { Mass }
 import ../rules/replay { replay_all }
 
 with test_tabs, Lettering = Reader {}
-
-type Reader {}
-
-Reader is Lettering {
-  fn write(self, _pen: CanvasRenderingContext2D, _text: Str, _at: Vector) {}
-}
 
 // `at` is on the range.
 data Word { text: Text, at: Vector }
@@ -62,9 +57,7 @@ test "every word on the range is true of what it labels, in the dark and in the 
   a = Mass { x: 690, y: 270, weight: 70 }
   b = Mass { x: 540, y: 150, weight: 50 }
   c = Mass { x: 280, y: 250, weight: 60 }
-  var playing = game_after(List.filled(6, 50))
-  for index, marker in [a, b, c] { playing.put_marker(index, marker) }
-  tab = resume(playing)
+  tab = resume(marked(7, [a, b, c]))
   tab.set_frame_rate(5)
   for screen in screens {
     words = read_range(tab, screen)
@@ -209,7 +202,7 @@ test "an older game takes four own balls, and then no number in its replay overl
 test "whatever stands still on the range is painted again, once, when the canvas is restored" {
   set_time_limit(240s)
   keys: List<Text> = each([], ["b"], ["h"], ["l"], ["l", "r"])
-  tab = resume(after_a_volley([Mass { x: 717, y: 300, weight: 68 }], []))
+  tab = resume(after_a_volley([first_asteroid], []))
   tab.set_frame_rate(5)
   for key in keys { tab.press(key) }
   wait(whole_volley)

@@ -1,6 +1,7 @@
 // What's painted, and heard, while an own ball is aimed and while it flies.
 import test_tabs { BrowserTab, css, wait }
-import ../helpers/games { after_a_volley }
+import ../helpers/fakes { Listener }
+import ../helpers/games { after_a_volley, first_asteroid, hunch, marker_a }
 import ../helpers/pixels { color_on_range, colors_at, has_ring, is_blue, is_violet }
 import ../helpers/presses { aim_at }
 import ../helpers/tabs { resume, whole_volley }
@@ -8,14 +9,6 @@ import ../rules/course
 import ../state/speaker { Note, Speaker }
 
 with test_tabs, Speaker = Listener {}
-
-type Listener {}
-
-Listener is Speaker {
-  fn is_awake(self) -> Bool { true }
-  fn wake(self) {}
-  fn play(self, _note: Note) {}
-}
 
 // The guide is dashed, so this looks along a few ticks of it.
 fn has_guide(tab: BrowserTab, path: Flight, tick: Int) -> Bool {
@@ -44,10 +37,8 @@ fn telltale_points(ball: Aim) -> List<Vector> {
 
 test "the guide is the markers' whole flight, the same on any course, and goes with a cancel" {
   set_time_limit(120s)
-  (markers, ball): (List<Mass>, Aim) = each(
-    ([], Aim { tee: 300, angle: 0, speed: 120 }),
-    ([Mass { x: 450, y: 300, weight: 50 }], Aim { tee: 200, angle: 5, speed: 180 }),
-  )
+  (markers, ball): (List<Mass>, Aim) =
+    each(([], Aim { tee: 300, angle: 0, speed: 120 }), ([marker_a], hunch))
   path = fly(ball.shot(), markers)
   ticks = [12, 70, path.last_tick() - 30, path.last_tick()]
   looks = [42, 5942].map(number => {
@@ -90,11 +81,10 @@ test "one slow ball exposes a guess that the machine's shots don't" {
 
 test "an own ball passes through an asteroid without a sign, and is hidden while it's paused" {
   set_time_limit(120s)
-  rock = Mass { x: 717, y: 300, weight: 68 }
-  path = fly(aim.first_aim.shot(), [rock])
-  tab = resume(after_a_volley([rock], []))
+  path = fly(aim.first_aim.shot(), [first_asteroid])
+  tab = resume(after_a_volley([first_asteroid], []))
   around = List.filled_by(24, at => {
-    rock.center() + Vector { x: F64(at).cos(), y: F64(at).sin() } * F64(3 * at)
+    first_asteroid.center() + Vector { x: F64(at).cos(), y: F64(at).sin() } * F64(3 * at)
   })
 
   points = around + path.points[110..130]

@@ -1,3 +1,5 @@
+import ../helpers/games { hunch }
+
 const anywhere = Mass { x: 10, y: 10, weight: 50 }
 
 fn guess_exactly(edit game: Game) {
@@ -45,8 +47,6 @@ test "a game reads back as it was saved, and one that breaks the rules doesn't r
   expect json.try_decode<Game>(`{"course":42,"hole":5,"card":[]}`) is none
   expect json.try_decode<Game>(`{"course":42,"hole":1,"card":[90]}`) is none
 }
-
-const hunch = Aim { tee: 200, angle: 5, speed: 180 }
 
 test "an own ball takes one volley, but never the first, and stays on its hole" {
   var game = Game(42)

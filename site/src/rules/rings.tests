@@ -1,3 +1,4 @@
+import ../helpers/games { first_asteroid, first_hole, marker_a }
 import ./aim { Aim }
 import ./course { CourseNumber, Hole, round_at }
 import ./flight { Shot, fly }
@@ -16,16 +17,15 @@ fn widest_gap(shot: Shot, asteroids: [Mass], markers: [Mass]) -> F64 {
 }
 
 fn count_on_first_hole(markers: [Mass]) -> RingCount? {
-  round = round_at(42, 1)
-  count_rings(replay_all(round.shots, round.asteroids, markers), markers)
+  count_rings(replay_all(first_hole.shots, first_hole.asteroids, markers), markers)
 }
 
 test count_on_first_hole {
-  [Mass { x: 717, y: 300, weight: 68 }] => RingCount { stayed_on: 4, balls: 4 }
-  [Mass { x: 717, y: 300, weight: 74 }] => RingCount { stayed_on: 4, balls: 4 }
-  [Mass { x: 717, y: 300, weight: 75 }] => RingCount { stayed_on: 2, balls: 4 }
-  [Mass { x: 450, y: 300, weight: 50 }] => RingCount { stayed_on: 0, balls: 4 }
-  []                                    => none
+  [first_asteroid]                        => RingCount { stayed_on: 4, balls: 4 }
+  [Mass { ..first_asteroid, weight: 74 }] => RingCount { stayed_on: 4, balls: 4 }
+  [Mass { ..first_asteroid, weight: 75 }] => RingCount { stayed_on: 2, balls: 4 }
+  [marker_a]                              => RingCount { stayed_on: 0, balls: 4 }
+  []                                      => none
 }
 
 // A guess has to be close for some rings to stay on and others not.

@@ -1,21 +1,15 @@
 import json
 import test_tabs { BrowserTab, css, open_tab, wait }
-import ../helpers/games { after_a_volley, game_after }
+import ../helpers/games { after_a_volley, first_hole, game_after, hunch, marker_a }
 import ../helpers/pixels { is_gold, is_violet }
 import ../helpers/presses { aim_at, click_range, point_at, slide, touch }
 import ../helpers/tabs {
   is_aiming, marker_cards, own_ball_list, resume, saved_game, shown_aim, whole_volley,
 }
-import ../rules/course
 import ../rules/flight { fly }
 import ../rules/game { Game }
-import ../rules/range { Mass }
 
 with test_tabs
-
-const marker_a = Mass { x: 450, y: 300, weight: 50 }
-const hunch = Aim { tee: 200, angle: 5, speed: 180 }
-const first_hole = course.round_at(42, 1)
 
 fn is_flying(tab: BrowserTab) -> Bool { tab.count(css(".advice"), showing: "Follow one ball") == 1 }
 

@@ -1,14 +1,9 @@
 import test_tabs { BoundingBox, BrowserTab, css, wait }
+import ../helpers/fakes { WillingCopier }
 import ../helpers/games { guessed }
 import ../helpers/tabs { resume }
 
 with test_tabs, Copier = WillingCopier {}
-
-type WillingCopier {}
-
-WillingCopier is Copier {
-  fn write(self, _text: Str) -> Copier.write { :copied }
-}
 
 fn copy_a_challenge(tab: BrowserTab) {
   for button in ["Scorecard", "Copy a challenge", "Close"] {

@@ -1,5 +1,6 @@
 import json
 import test_tabs { BoundingBox, BrowserTab, css, wait }
+import ../helpers/fakes { WillingCopier }
 import ../helpers/games { after_a_volley, exact_game, guessed }
 import ../helpers/tabs { marker_cards, on_a_phone, resume, saved_game, shown_aim, whole_volley }
 import ../rules/game { Game }
@@ -8,12 +9,6 @@ import ../rules/vector { Vector }
 import ./copier { Copier }
 
 with test_tabs, Copier = WillingCopier {}
-
-type WillingCopier {}
-
-WillingCopier is Copier {
-  fn write(self, _text: Str) -> Copier.write { :copied }
-}
 
 fn middle_of(tab: BrowserTab, target: Str) -> Vector {
   box = tab.bounding_box(target)

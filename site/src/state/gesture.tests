@@ -1,6 +1,8 @@
 import random
 import test_tabs { BrowserTab, css, wait }
-import ../helpers/games { after_a_volley, exact_game, guessed }
+import ../helpers/games {
+  after_a_volley, asteroid_x, asteroid_y, exact_game, first_asteroid, guessed, marked,
+}
 import ../helpers/pixels { canvas, pixel_of }
 import ../helpers/presses { slide, touch }
 import ../helpers/tabs { marker_cards, on_a_phone, ring_line, saved_game, shown_aim, whole_volley }
@@ -13,7 +15,7 @@ with test_tabs
 
 // Spreads two fingers from 25 pixels to each side of the first hole's asteroid to 80.
 fn pinch(tab: BrowserTab, lifted: [Int]) {
-  at = pixel_of(tab, Vector { x: 717.0, y: 300.0 })
+  at = pixel_of(tab, first_asteroid.center())
   tab.finger_down(canvas(), at.x - 25.0, at.y, finger: 1)
   tab.finger_down(canvas(), at.x + 25.0, at.y, finger: 2)
   tab.finger_move(canvas(), at.x - 80.0, at.y, finger: 1)
@@ -29,7 +31,7 @@ test "a pinch leaves the marker where it was, and the next drag moves it" {
     expect saved_game(tab) == exact_game() and marker_cards(tab) == ["A 717 yd out, center 68 Mt"]
   }
 
-  touch(tab, 717.0, 300.0)
+  touch(tab, asteroid_x, asteroid_y)
   slide(tab, 500.0, 200.0)
   tab.finger_up()
   expect marker_cards(tab) == ["A 500 yd out, 100 left 68 Mt"]
@@ -48,7 +50,7 @@ test "a pinch adds no marker, and leaves an aim as it was" {
 test "turning the phone with a finger on the marker leaves it where it was" {
   set_time_limit(120s)
   tab = on_a_phone(exact_game())
-  (at, box) = (pixel_of(tab, Vector { x: 717.0, y: 300.0 }), tab.bounding_box(canvas()))
+  (at, box) = (pixel_of(tab, first_asteroid.center()), tab.bounding_box(canvas()))
   tab.finger_down(canvas(), at.x, at.y)
   tab.resize(700, 390)
   tab.finger_move(canvas(), at.x + 20.0, at.y + box.y - tab.bounding_box(canvas()).y)
@@ -115,10 +117,8 @@ test "wherever a drag has got to, a second finger or a turn undoes it, and it do
 
 test "a drag outlasts the page's own changes of layout, and the browser's bar coming or going" {
   set_time_limit(120s)
-  var playing = Game(42)
-  playing.put_marker(0, Mass { x: 717, y: 300, weight: 68 })
-  tab = on_a_phone(playing)
-  touch(tab, 717.0, 300.0)
+  tab = on_a_phone(marked(1, [first_asteroid]))
+  touch(tab, asteroid_x, asteroid_y)
   tab.press("h")
   wait(whole_volley)
   expect ring_line(tab) == "Rings that stayed on: 4 of 4"

@@ -1,6 +1,8 @@
 import json
 import test_tabs { BrowserTab, css, open_tab, wait }
-import ../helpers/games { after_a_volley, game_after, guessed }
+import ../helpers/games {
+  after_a_volley, asteroid_x, asteroid_y, first_asteroid, game_after, guessed, marker_a,
+}
 import ../helpers/pixels { is_pink }
 import ../helpers/presses { aim_at, point_at }
 import ../helpers/tabs { longest_volley, resume, ring_line, saved_game, whole_volley }
@@ -10,10 +12,6 @@ import ../rules/game { Game }
 import ../rules/range { Mass }
 
 with test_tabs
-
-// The first of these is just where the asteroid of course 42's first hole is.
-const exact = Mass { x: 717, y: 300, weight: 68 }
-const far_off = Mass { x: 450, y: 300, weight: 50 }
 
 fn with_marker(take playing: Game, marker: Mass) -> BrowserTab {
   playing.put_marker(0, marker)
@@ -29,7 +27,7 @@ fn watch_volley(tab: BrowserTab) {
 
 test "the count comes when the balls have gone, costs nothing, and stays until the next hit" {
   set_time_limit(240s)
-  tab = with_marker(Game(42), exact)
+  tab = with_marker(Game(42), first_asteroid)
   for left in ["2 volleys left", "1 volley left"] {
     tab.click("Hit the balls")
     paid = saved_game(tab)
@@ -47,7 +45,7 @@ test "the count comes when the balls have gone, costs nothing, and stays until t
 
 test "a ring may stray up to 10 yards, and still have stayed on" {
   set_time_limit(120s)
-  (marker, count) = each((Mass { ..exact, weight: 74 }, "4 of 4"), (far_off, "0 of 4"))
+  (marker, count) = each((Mass { ..first_asteroid, weight: 74 }, "4 of 4"), (marker_a, "0 of 4"))
   tab = with_marker(Game(42), marker)
   watch_volley(tab)
   expect ring_line(tab) == "Rings that stayed on: {count}"
@@ -55,7 +53,7 @@ test "a ring may stray up to 10 yards, and still have stayed on" {
 
 test "the replay agrees with the count, and neither it nor the next hole has the line" {
   set_time_limit(120s)
-  tab = with_marker(Game(42), Mass { ..exact, weight: 75 })
+  tab = with_marker(Game(42), Mass { ..first_asteroid, weight: 75 })
   watch_volley(tab)
   expect ring_line(tab) == "Rings that stayed on: 2 of 4"
   tab.click("Lock in my guess")
@@ -114,7 +112,7 @@ test "with no marker there's no line, even if one is added afterward" {
 
 test "one marker is enough on a hole with two asteroids" {
   set_time_limit(120s)
-  tab = with_marker(game_after([50, 50]), far_off)
+  tab = with_marker(game_after([50, 50]), marker_a)
   watch_volley(tab)
   expect ring_line(tab) == "Rings that stayed on: 0 of 5"
 }
@@ -143,7 +141,7 @@ test "an own ball is a volley of one, and is counted in the volleys after it" {
 test "a pause only delays the count" {
   set_time_limit(120s)
   pause = each("Scorecard", "How to play", "hidden tab")
-  tab = with_marker(Game(42), exact)
+  tab = with_marker(Game(42), first_asteroid)
   tab.click("Hit the balls")
   wait(2s)
   if pause == "hidden tab" { tab.hide() } else { tab.click(pause) }
@@ -158,7 +156,7 @@ test "a pause only delays the count" {
 
 test "the count goes into a status that's already there, for a screen reader to announce" {
   set_time_limit(120s)
-  tab = with_marker(Game(42), exact)
+  tab = with_marker(Game(42), first_asteroid)
   status = css(".panel .rings[role=status]")
   expect tab.count(status) == 1
   watch_volley(tab)
@@ -167,9 +165,9 @@ test "the count goes into a status that's already there, for a screen reader to 
 
 test "changing the markers afterward leaves the count as it was, in this tab or another" {
   set_time_limit(120s)
-  first = with_marker(Game(42), Mass { ..exact, weight: 75 })
+  first = with_marker(Game(42), Mass { ..first_asteroid, weight: 75 })
   watch_volley(first)
-  first.type("Weight of marker A", "68")
+  first.type("Weight of marker A", "{first_asteroid.weight}")
   wait(1s)
   expect ring_line(first) == "Rings that stayed on: 2 of 4"
   open_tab("/").click("Remove marker A")
@@ -184,13 +182,13 @@ test "the count is for the markers that the rings have when the volley ends" {
     ("remove", ""),
   )
 
-  tab = with_marker(Game(42), exact)
+  tab = with_marker(Game(42), first_asteroid)
   tab.click("Hit the balls")
   wait(5s)
   if change == "weigh" { tab.type("Weight of marker A", "75") }
   if change == "remove" { tab.click("Remove marker A") }
   if change == "hold" {
-    point_at(tab, 717.0, 300.0)
+    point_at(tab, asteroid_x, asteroid_y)
     tab.pointer_down()
     point_at(tab, 450.0, 300.0)
   }
@@ -202,7 +200,7 @@ test "the count is for the markers that the rings have when the volley ends" {
 test "the line goes when another tab hits the balls or its own ball, or locks in" {
   set_time_limit(120s)
   keys: List<Text> = each(["h"], ["b", "h"], ["l"])
-  (first, second) = (with_marker(Game(42), exact), open_tab("/"))
+  (first, second) = (with_marker(Game(42), first_asteroid), open_tab("/"))
   second.set_frame_rate(5)
   watch_volley(first)
   for key in keys {
@@ -220,8 +218,8 @@ test "the line goes when another tab changes the hole or the course, and doesn't
   set_time_limit(120s)
   var next_hole = game_after([100])
   expect next_hole.use_volley()
-  other = each(next_hole, after_a_volley([exact], [], on_course: 43))
-  tab = with_marker(Game(42), exact)
+  other = each(next_hole, after_a_volley([first_asteroid], [], on_course: 43))
+  tab = with_marker(Game(42), first_asteroid)
   watch_volley(tab)
   expect ring_line(tab) == "Rings that stayed on: 4 of 4"
   for playing in [other, saved_game(tab)] {
@@ -232,7 +230,7 @@ test "the line goes when another tab changes the hole or the course, and doesn't
 
 test "when two tabs' volleys overlap, each counts just the balls that it hit" {
   set_time_limit(120s)
-  (first, second) = (with_marker(Game(42), exact), open_tab("/"))
+  (first, second) = (with_marker(Game(42), first_asteroid), open_tab("/"))
   second.set_frame_rate(5)
   first.click("Hit the balls")
   for key in ["b", "h"] { second.press(key) }
@@ -243,9 +241,9 @@ test "when two tabs' volleys overlap, each counts just the balls that it hit" {
 
 test "there's no count for a volley that's cut short, or for a replay" {
   set_time_limit(120s)
-  playing = after_a_volley([exact], [])
+  playing = after_a_volley([first_asteroid], [])
   moved_on = guessed([100], [(0, 0, 0)])
-  lost_ball = after_a_volley([exact], [Aim { tee: 50, angle: 0, speed: 300 }])
+  lost_ball = after_a_volley([first_asteroid], [Aim { tee: 50, angle: 0, speed: 300 }])
 
   // In the last two, another tab's save has overwritten this one's.
   (keys, other) = each(("h", moved_on), ("l", moved_on), ("b h", lost_ball), ("l", playing))

@@ -1,17 +1,9 @@
 import test_tabs { open_tab, wait }
+import ../helpers/fakes { Listener }
 import ../helpers/games { guessed }
 import ../helpers/tabs { resume, whole_volley }
 
 with test_tabs, Speaker = Listener {}
-
-// Audio that's asleep wakes when it's asked to.
-type Listener { is_asleep: Bool = false }
-
-Listener is Speaker {
-  fn is_awake(self) -> Bool { not @is_asleep }
-  fn wake(edit self) { @is_asleep = false }
-  fn play(self, _note: Note) {}
-}
 
 type Unwakeable {}
 

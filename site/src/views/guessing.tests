@@ -1,6 +1,6 @@
 import json
 import test_tabs { css, wait }
-import ../helpers/games { game_after }
+import ../helpers/games { first_hole, game_after, marked }
 import ../helpers/pixels { canvas, color_on_range, is_blue }
 import ../helpers/presses { click_range, point_at, slide, touch }
 import ../helpers/tabs { marker_cards, resume, whole_volley }
@@ -70,8 +70,7 @@ test "a drag is dropped if another tab changes the markers" {
   tab = resume(Game(42))
   point_at(tab, 100.0, 100.0)
   tab.pointer_down()
-  var other = Game(42)
-  other.put_marker(0, Mass { x: 800, y: 300, weight: 20 })
+  other = marked(1, [Mass { x: 800, y: 300, weight: 20 }])
   tab.store(:local, "game", json.encode(other))
   tab.pointer_up()
   expect marker_cards(tab) == ["A 800 yd out, center 20 Mt"]
@@ -82,10 +81,8 @@ test "a ghost ball flies through the marker's pull" {
   marker = Mass { x: 300, y: 30, weight: 90 }
 
   // The real ball never comes within 40 yards of this point.
-  point = fly(course.round_at(42, 1).shots[0], [marker]).at(80)
-  var saved = Game(42)
-  saved.put_marker(0, marker)
-  tab = resume(saved)
+  point = fly(first_hole.shots[0], [marker]).at(80)
+  tab = resume(marked(1, [marker]))
   tab.set_frame_rate(30)
   tab.click("Hit the balls")
   wait(1733ms)

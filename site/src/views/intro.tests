@@ -1,5 +1,6 @@
 import json
 import test_tabs { css, open_blank_tab, open_tab, wait }
+import ../helpers/games { asteroid_x, asteroid_y }
 import ../helpers/presses { click_range }
 import ../helpers/tabs { marker_cards }
 import ../rules/game { Game }
@@ -47,7 +48,7 @@ test "the game can be played when nothing can be saved" {
   tab = open_tab("/?course=42")
   tab.set_storage_full(true)
   tab.click("Tee off")
-  click_range(tab, 717.0, 300.0)
+  click_range(tab, asteroid_x, asteroid_y)
   expect marker_cards(tab) == ["A 717 yd out, center 50 Mt"]
   tab.click("Lock in my guess")
   expect tab.is_visible("70 of 100 points")

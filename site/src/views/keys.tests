@@ -1,8 +1,8 @@
 import json
 import test_tabs { css, wait }
-import ../helpers/games { after_a_volley, game_after }
+import ../helpers/games { after_a_volley, asteroid_x, asteroid_y, game_after, marked }
 import ../helpers/presses { point_at }
-import ../helpers/tabs { is_aiming, marker_cards, resume, whole_volley }
+import ../helpers/tabs { is_aiming, marker_cards, resume, saved_game, whole_volley }
 import ../rules/game { Game }
 import ../rules/range { Mass }
 
@@ -66,7 +66,7 @@ test "locking in during a drag scores the marker where it's seen" {
   tab.press("a")
   point_at(tab, 450.0, 300.0)
   tab.pointer_down()
-  point_at(tab, 717.0, 300.0)
+  point_at(tab, asteroid_x, asteroid_y)
   tab.press("l")
   point_at(tab, 100.0, 100.0)
   tab.pointer_up()
@@ -115,7 +115,7 @@ test "no key sets the balls off once the volleys have run out" {
   }
 }
 
-// This hole's asteroid is 717 yards out, in the center, and weighs 68 Mt.
+// These keys take `marker_a` to `first_asteroid`.
 test "the keys alone can earn full points, as the mouse can" {
   set_time_limit(120s)
   tab = resume(Game(42))
@@ -129,15 +129,14 @@ test "the keys alone can earn full points, as the mouse can" {
 // With these six steps, any marker can be turned into any other.
 test "some key makes each of the smallest changes to a marker, whichever way up the range is" {
   set_time_limit(120s)
-  var playing = Game(42)
-  playing.put_marker(0, Mass { x: 400, y: 200, weight: 50 })
+  playing = marked(1, [Mass { x: 400, y: 200, weight: 50 }])
   tab = resume(playing)
   tab.resize(each(1280, 390), 800)
   wait(200ms)
   reached = guessing.flat_map(command => {
     tab.store(:local, "game", json.encode(playing))
     tab.press(command.keys)
-    json.decode<Game>(tab.stored(:local, "game") else "").markers
+    saved_game(tab).markers
   })
 
   for step in [-1, 1] {

@@ -1,18 +1,12 @@
 import json
 import test_tabs { css, wait }
-import ../helpers/games { after_a_volley }
+import ../helpers/games { after_a_volley, first_hole, hunch, marker_a }
 import ../helpers/pixels { is_blue, is_gold, is_pink, is_violet }
 import ../helpers/tabs { own_ball_list, resume, saved_game, whole_volley }
-import ../rules/aim { Aim }
-import ../rules/course
 import ../rules/flight { fly }
-import ../rules/range { Mass }
 
 with test_tabs
 
-const marker_a = Mass { x: 450, y: 300, weight: 50 }
-const hunch = Aim { tee: 200, angle: 5, speed: 180 }
-const first_hole = course.round_at(42, 1)
 const real = fly(hunch.shot(), first_hole.asteroids)
 const ghost = fly(hunch.shot(), [marker_a])
 

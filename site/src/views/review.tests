@@ -1,18 +1,14 @@
 import json
 import test_tabs { css, open_tab, wait }
-import ../helpers/games { game_after, guessed }
+import ../helpers/games { asteroid_x, asteroid_y, first_asteroid, first_hole, game_after, guessed }
 import ../helpers/pixels { color_on_range, is_blue, is_gold, is_pink }
 import ../helpers/presses { click_range, point_at }
 import ../helpers/tabs { resume }
 import ../rules/flight { fly }
 import ../rules/game { Game }
-import ../rules/range { Mass }
 import ../rules/vector { Vector }
 
 with test_tabs
-
-// On course 42, the first hole has this asteroid.
-const first_asteroid = Mass { x: 717, y: 300, weight: 68 }
 
 // The first hole, locked in with a marker that's 100 yards short and to the left.
 fn missed_first_hole() -> Game {
@@ -71,7 +67,7 @@ test "the replay draws both flights of each shot, and marks and lists where they
   set_time_limit(120s)
   missed = missed_first_hole()
   tab = resume(missed)
-  for index, shot in course.round_at(42, 1).shots {
+  for index, shot in first_hole.shots {
     (real, ghost) = (fly(shot, [first_asteroid]), fly(shot, missed.markers))
     var tick = 0
     while real.at(tick).distance_to(ghost.at(tick)) <= 10.0 { tick += 1 }
@@ -85,7 +81,7 @@ test "the replay draws both flights of each shot, and marks and lists where they
 }
 
 test "picking out a shot dims the others, until it's pressed again" {
-  point = fly(course.round_at(42, 1).shots[0], [first_asteroid]).at(200)
+  point = fly(first_hole.shots[0], [first_asteroid]).at(200)
   tab = resume(missed_first_hole())
   for is_bright in [false, true] {
     tab.click(css(".shots button:nth-child(2)"))
@@ -96,7 +92,7 @@ test "picking out a shot dims the others, until it's pressed again" {
 
 test "the replay can be wound back, played and paused" {
   set_time_limit(120s)
-  point = fly(course.round_at(42, 1).shots[0], [first_asteroid]).at(200)
+  point = fly(first_hole.shots[0], [first_asteroid]).at(200)
   tab = resume(missed_first_hole())
   expect is_gold(tab, point)
   tab.type("Replay position", "10")
@@ -120,7 +116,7 @@ test "no key changes a guess that has been locked in" {
 
 test "a drag in one tab doesn't change a guess that another locks in meanwhile" {
   first = resume(guessed([], [(0, 0, 0)]))
-  point_at(first, 717.0, 300.0)
+  point_at(first, asteroid_x, asteroid_y)
   first.pointer_down()
   point_at(first, 200.0, 100.0)
   open_tab("/").click("Lock in my guess")

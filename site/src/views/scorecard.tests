@@ -1,6 +1,6 @@
 import json
 import test_tabs { css, open_tab, wait }
-import ../helpers/games { game_after, guessed }
+import ../helpers/games { asteroid_x, asteroid_y, first_asteroid, game_after, guessed }
 import ../helpers/presses { click_range }
 import ../helpers/tabs { resume, saved_game, whole_volley }
 import ../rules/game { Game }
@@ -96,8 +96,8 @@ test "a friend who follows a challenge finds the asteroid in the same place" {
   (_, query) = (tab.copied() else "").cut('?')
   friend = open_tab("/?{query else ""}", browser: "friend's")
   friend.click("Tee off")
-  click_range(friend, 717.0, 300.0)
-  friend.type("Weight of marker A", "68")
+  click_range(friend, asteroid_x, asteroid_y)
+  friend.type("Weight of marker A", "{first_asteroid.weight}")
   friend.click("Lock in my guess")
   expect friend.is_visible("100 of 100 points")
 }

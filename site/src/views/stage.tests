@@ -1,6 +1,8 @@
 import test_tabs { BrowserTab, TestColor, wait }
-import ../helpers/games { game_after, guessed }
-import ../helpers/pixels { canvas, color_on_range, colors_at, has_ring, is_blue, is_gold, is_pink }
+import ../helpers/games { first_hole, guessed, marked, marker_a, seventh_hole }
+import ../helpers/pixels {
+  canvas, color_on_range, colors_at, has_ring, is_blue, is_gold, is_pink, pixel_of,
+}
 import ../helpers/tabs { resume, whole_volley }
 import ../rules/flight { fly }
 import ../rules/game { Game }
@@ -9,20 +11,12 @@ import ../rules/volley
 
 with test_tabs
 
-const seventh_hole = course.round_at(42, 7)
-
 // These are well away from the asteroids of course 42's first, third and seventh holes.
-const far_off: List<Mass> = [
+const distant_markers: List<Mass> = [
   Mass { x: 100, y: 540, weight: 30 },
   Mass { x: 110, y: 60, weight: 60 },
   Mass { x: 830, y: 540, weight: 90 },
 ]
-
-fn marked(hole: Int, markers: [Mass], on_course: Int = 42) -> Game {
-  var playing = game_after(List.filled(hole - 1, 50), on_course: on_course)
-  for index, marker in markers { playing.put_marker(index, marker) }
-  playing
-}
 
 // The points at which a trail, or a hint of a rock, would show on the seventh hole.
 fn telltale_points(markers: [Mass]) -> List<Vector> {
@@ -53,7 +47,7 @@ fn innocent_look(markers: [Mass], points: [Vector]) -> (List<TestColor>, Text) {
 
 test "before and after a volley, the dark range looks the same whatever is hidden on it" {
   set_time_limit(120s)
-  markers = far_off[..each(0, 3)]
+  markers = distant_markers[..each(0, 3)]
   points = telltale_points(markers)
   (colors, words) = innocent_look(markers, points)
   tab = resume(marked(7, markers))
@@ -92,11 +86,6 @@ test "during a volley every ball is seen where it is, and nothing where it has b
     }
   }
 }
-
-const first_hole = course.round_at(42, 1)
-
-// This is where Add marker A puts it.
-const marker_a = Mass { x: 450, y: 300, weight: 50 }
 
 // Each ball that's in the air at this tick of a volley on the first hole, and its ring's center.
 fn in_the_air(tick: Int) -> List<(Vector, Vector)> {
@@ -155,7 +144,8 @@ test "behind the scorecard or the help a volley can't be seen, and then it goes 
 
 test "whenever a volley is paused, the dark range looks the same whatever is hidden on it" {
   set_time_limit(240s)
-  (markers, button) = each((far_off[..0], "Scorecard"), (far_off[..3], "How to play"))
+  (markers, button) =
+    each((distant_markers[..0], "Scorecard"), (distant_markers[..3], "How to play"))
 
   // The machine's flash lights the ground in front of each tee.
   flashes = seventh_hole.shots.map(shot => shot.start() + Vector { x: 12.0 })
@@ -205,7 +195,7 @@ test "every marker is drawn in the dark, and the lights show every rock at its o
   set_time_limit(120s)
   hole = each(1, 3, 7)
   asteroids = course.round_at(42, hole).asteroids
-  markers = far_off[..asteroids.size]
+  markers = distant_markers[..asteroids.size]
   rims = markers.map(marker => marker.center() + Vector { y: marker.radius() })
   tab = resume(marked(hole, markers))
   expect rims.all(rim => is_blue(tab, rim))
@@ -251,7 +241,7 @@ test "in the replay, each shot's ring is where the markers have pulled it to" {
   set_time_limit(120s)
 
   // A guess this bad keeps the rings out of the balls' glow, which would tint them.
-  var playing = marked(7, far_off)
+  var playing = marked(7, distant_markers)
   expect playing.lock_in()
   end = volley.duration(replay_all(seventh_hole.shots, seventh_hole.asteroids, playing.markers))
   tab = resume(playing)
@@ -275,7 +265,7 @@ test "the yardage signs aren't cut off on a narrow phone" {
   tab.resize(340, 760)
   wait(200ms)
   box = tab.bounding_box(canvas())
-  level = Camera { width: box.width, height: box.height }.to_screen(Vector { x: 400.0 }).y
+  level = pixel_of(tab, Vector { x: 400.0 }).y
 
   // Whether the green of the sign at 400 yards shows this many pixels from the edge.
   is_inked = [1.0, 8.0, 9.0].map(inset => [-3.0, -2.0, -1.0, 0.0, 1.0, 2.0].any(rise => {
