@@ -2,6 +2,7 @@ import test_tabs { BoundingBox, BrowserTab, css, wait }
 import ../helpers/fakes { WillingCopier }
 import ../helpers/games { guessed }
 import ../helpers/tabs { resume }
+import ./copier { Copier }
 
 with test_tabs, Copier = WillingCopier {}
 
