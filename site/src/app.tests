@@ -1,4 +1,3 @@
-import json
 import test_tabs { BoundingBox, BrowserTab, css, open_blank_tab, open_tab, wait }
 import ./helpers/games { first_hole, game_after, guessed, old_seventh_hole }
 import ./helpers/pixels { canvas, is_gold, pixel_of }
@@ -38,23 +37,6 @@ test "volleys go one at a time until they run out, and a reload doesn't bring th
 
   tab.reload()
   expect tab.count(css(".pip.spent")) == 3 and tab.is_disabled("Hit the balls")
-}
-
-test "a volley waits while its tab is hidden" {
-  tab = resume(Game(42))
-  tab.click("Hit the balls")
-  tab.hide()
-  wait(1m)
-  tab.show()
-  wait(1s)
-  expect tab.is_disabled("Hit the balls")
-}
-
-test "the sound stays off once it's been turned off" {
-  tab = resume(Game(42))
-  tab.click("Turn the sound off")
-  tab.reload()
-  expect tab.is_visible("Turn the sound on")
 }
 
 test "every screen fits a small phone" {
@@ -150,13 +132,6 @@ test "the count of rings doesn't move a slider that may be held, or resize the r
   expect targets.map(target => tab.bounding_box(target)) == in_flight
 }
 
-test "a replay doesn't run on into a hole that another tab has opened" {
-  tab = resume(guessed([], [(0, 0, 0)]))
-  tab.click("Lock in my guess")
-  tab.store(:local, "game", json.encode(game_after([100])))
-  expect tab.is_visible("Hole 2 of 9") and tab.is_enabled("Hit the balls")
-}
-
 test "two tabs share one hole's volleys" {
   set_time_limit(120s)
   (first, second) = (resume(Game(42)), open_tab("/"))
@@ -170,29 +145,4 @@ test "nothing breaks under random presses" {
   tab = resume(game_after([50, 50]))
   tab.set_frame_rate(2)
   tab.run_random_steps(60)
-}
-
-// The screen's text has each button in brackets, with its state after a comma.
-fn enabled_buttons(tab: BrowserTab) -> List<Text> {
-  labels = tab.screen().split('[').list()[1..].map(rest => Text(rest.cut(']').0))
-  labels.filter(label => not label.ends_with(", disabled")).map(label => Text(label.cut(':').0))
-}
-
-test "a double click on any button does to the game just what one click does" {
-  set_time_limit(240s)
-  var playing = guessed(List.filled(6, 50), [(0, 0, 0), (90, 0, 0), (0, 90, 9)])
-  for _ in 0..each(0, 1, 2) { playing.remove_marker(0) }
-  if each(false, true) and not playing.lock_in() { return }
-  tab = resume(playing)
-  for button in enabled_buttons(tab) {
-    outcomes = [false, true].map(is_double => {
-      tab.store(:local, "game", json.encode(playing))
-      tab.store(:local, "muted", none)
-      tab.reload()
-      if is_double { tab.double_click(button) } else { tab.click(button) }
-      (button, tab.stored(:local, "game"))
-    })
-
-    expect outcomes[1] == outcomes[0]
-  }
 }

@@ -61,6 +61,11 @@ pub fn exact_game() -> Game {
   playing
 }
 
+// The ninth hole, with its markers just right.
+pub fn last_hole() -> Game {
+  guessed([96, 88, 70, 69, 49, 3, 85, 72], List.filled(3, (0, 0, 0)))
+}
+
 // A game just as it was saved before there were own balls.
 pub const old_seventh_hole =
   `{"course":42,"hole":7,"card":[96,3,70,69,49,3],"markers":[{"x":690,"y":270,"weight":70},`

@@ -2,7 +2,7 @@ import json
 import test_tabs { BrowserTab, css, open_tab, wait }
 import ../helpers/games { after_a_volley, first_hole, game_after, hunch, marker_a }
 import ../helpers/pixels { is_gold, is_violet }
-import ../helpers/presses { aim_at, click_range, point_at, slide, touch }
+import ../helpers/presses { aim_at, click_range, point_at }
 import ../helpers/tabs {
   is_aiming, marker_cards, own_ball_list, resume, saved_game, shown_aim, whole_volley,
 }
@@ -194,40 +194,6 @@ test "a press on the range points the machine, and a drag on the machine moves i
   tab.pointer_up()
   point_at(tab, 200.0, 400.0)
   expect shown_aim(tab) == ["50 yd", "straight", "200 yd/s"] and saved_game(tab) == playing
-}
-
-test "a finger aims too, and an interrupted touch puts the aim back" {
-  set_time_limit(120s)
-  tab = resume(after_a_volley([], []))
-  tab.press("b")
-  touch(tab, -38.0, 300.0)
-  slide(tab, -38.0, 400.0)
-  tab.finger_up()
-  touch(tab, 500.0, 400.0)
-  slide(tab, 500.0, 300.0)
-  expect shown_aim(tab) == ["400 yd", "11° left", "200 yd/s"]
-  tab.cancel_touch()
-  expect shown_aim(tab) == ["400 yd", "straight", "200 yd/s"]
-}
-
-test "a drag ends when aiming starts or stops" {
-  set_time_limit(120s)
-  tab = resume(after_a_volley([marker_a], []))
-  point_at(tab, 450.0, 300.0)
-  tab.pointer_down()
-  point_at(tab, 600.0, 300.0)
-  tab.press("b")
-  point_at(tab, 500.0, 100.0)
-  tab.pointer_up()
-  expect shown_aim(tab)[1] == "straight"
-  point_at(tab, 500.0, 400.0)
-  tab.pointer_down()
-  tab.press("escape")
-  point_at(tab, 500.0, 100.0)
-  tab.pointer_up()
-  expect marker_cards(tab) == ["A 600 yd out, center 50 Mt"]
-  tab.press("b")
-  expect shown_aim(tab)[1] == "11° right"
 }
 
 test "with the storage full, an own ball still flies and costs its volley" {

@@ -1,7 +1,8 @@
 import json
 import test_tabs { BoundingBox, BrowserTab, css, wait }
 import ../helpers/fakes { WillingCopier }
-import ../helpers/games { after_a_volley, exact_game, guessed }
+import ../helpers/games { after_a_volley, exact_game, game_after, guessed }
+import ../helpers/presses { click_range }
 import ../helpers/tabs { marker_cards, on_a_phone, resume, saved_game, shown_aim, whole_volley }
 import ../rules/game { Game }
 import ../rules/range { Mass }
@@ -194,4 +195,37 @@ test "a press on a control that was there already works at once, however near" {
   }
 
   expect saved_game(tab).markers.size == 1 and shown_aim(tab) == ["300 yd", "1° right", "203 yd/s"]
+}
+
+test "a double click on Remove takes one marker, and not the next as well" {
+  tab = resume(game_after([50, 50]))
+  click_range(tab, 300.0, 100.0)
+  click_range(tab, 700.0, 300.0)
+  tab.double_click("Remove marker A")
+  expect marker_cards(tab) == ["A 700 yd out, center 50 Mt"]
+}
+
+// The screen's text has each button in brackets, with its state after a comma.
+fn enabled_buttons(tab: BrowserTab) -> List<Text> {
+  labels = tab.screen().split('[').list()[1..].map(rest => Text(rest.cut(']').0))
+  labels.filter(label => not label.ends_with(", disabled")).map(label => Text(label.cut(':').0))
+}
+
+test "a double click on any button does to the game just what one click does" {
+  set_time_limit(240s)
+  var playing = guessed(List.filled(6, 50), [(0, 0, 0), (90, 0, 0), (0, 90, 9)])
+  for _ in 0..each(0, 1, 2) { playing.remove_marker(0) }
+  if each(false, true) and not playing.lock_in() { return }
+  tab = resume(playing)
+  for button in enabled_buttons(tab) {
+    outcomes = [false, true].map(is_double => {
+      tab.store(:local, "game", json.encode(playing))
+      tab.store(:local, "muted", none)
+      tab.reload()
+      if is_double { tab.double_click(button) } else { tab.click(button) }
+      (button, tab.stored(:local, "game"))
+    })
+
+    expect outcomes[1] == outcomes[0]
+  }
 }

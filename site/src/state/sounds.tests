@@ -2,6 +2,7 @@ import test_tabs { open_tab, wait }
 import ../helpers/fakes { Listener }
 import ../helpers/games { guessed }
 import ../helpers/tabs { resume, whole_volley }
+import ../rules/game { Game }
 
 with test_tabs, Speaker = Listener {}
 
@@ -97,4 +98,11 @@ test "a tune that starts while the audio is waking loses its first note, and kee
   // The notes are 90 ms apart, and the audio was found awake after 20.
   expect Speaker.play.calls.map(call => call.args.note.delay)
     == [0.07, 0.16, 0.25, 0.34, 0.43, 0.52]
+}
+
+test "the sound stays off once it's been turned off" {
+  tab = resume(Game(42))
+  tab.click("Turn the sound off")
+  tab.reload()
+  expect tab.is_visible("Turn the sound on")
 }

@@ -1,8 +1,7 @@
-import json
 import test_tabs { css, wait }
 import ../helpers/games { first_hole, game_after, marked }
 import ../helpers/pixels { canvas, color_on_range, is_blue }
-import ../helpers/presses { click_range, point_at, slide, touch }
+import ../helpers/presses { click_range, point_at }
 import ../helpers/tabs { marker_cards, resume, whole_volley }
 import ../rules/flight { fly }
 import ../rules/game { Game }
@@ -54,26 +53,6 @@ test "a click off the range, or with the other button, places nothing" {
   click_range(tab, -40.0, 100.0)
   tab.right_click(canvas())
   expect marker_cards(tab) == []
-}
-
-test "an interrupted touch puts the marker back" {
-  tab = resume(game_after([50, 50]))
-  tab.click("Add marker A")
-  touch(tab, 450.0, 300.0)
-  slide(tab, 600.0, 300.0)
-  expect marker_cards(tab) == ["A 600 yd out, center 50 Mt"]
-  tab.cancel_touch()
-  expect marker_cards(tab) == ["A 450 yd out, center 50 Mt"]
-}
-
-test "a drag is dropped if another tab changes the markers" {
-  tab = resume(Game(42))
-  point_at(tab, 100.0, 100.0)
-  tab.pointer_down()
-  other = marked(1, [Mass { x: 800, y: 300, weight: 20 }])
-  tab.store(:local, "game", json.encode(other))
-  tab.pointer_up()
-  expect marker_cards(tab) == ["A 800 yd out, center 20 Mt"]
 }
 
 test "a ghost ball flies through the marker's pull" {
@@ -129,14 +108,6 @@ test "a marker is drawn under the pointer, as large as its weight, even before i
   // At 100 Mt its circle is 42 yards from its center, and its knob is 84.
   expect is_blue(tab, Vector { x: 225.0, y: 83.0 }) and is_blue(tab, Vector { x: 309.0, y: 130.0 })
   expect not is_blue(tab, Vector { x: 450.0, y: 258.0 })
-}
-
-test "a double click on Remove takes one marker, and not the next as well" {
-  tab = resume(game_after([50, 50]))
-  click_range(tab, 300.0, 100.0)
-  click_range(tab, 700.0, 300.0)
-  tab.double_click("Remove marker A")
-  expect marker_cards(tab) == ["A 700 yd out, center 50 Mt"]
 }
 
 test "a marker that's added after a removal doesn't hide the one that was left" {

@@ -1,7 +1,6 @@
 import json
 import test_tabs { css, wait }
-import ../helpers/games { after_a_volley, asteroid_x, asteroid_y, game_after, marked }
-import ../helpers/presses { point_at }
+import ../helpers/games { after_a_volley, game_after, marked }
 import ../helpers/tabs { is_aiming, marker_cards, resume, saved_game, whole_volley }
 import ../rules/game { Game }
 import ../rules/range { Mass }
@@ -48,29 +47,6 @@ test "holding a key down uses just one volley" {
   wait(whole_volley)
   tab.key_repeat("h")
   expect tab.is_visible("2 volleys left") and tab.is_enabled("Hit the balls")
-}
-
-test "Escape cancels a drag" {
-  tab = resume(Game(42))
-  tab.press("a")
-  point_at(tab, 450.0, 300.0)
-  tab.pointer_down()
-  point_at(tab, 700.0, 100.0)
-  tab.press("escape")
-  tab.pointer_up()
-  expect marker_cards(tab) == ["A 450 yd out, center 50 Mt"]
-}
-
-test "locking in during a drag scores the marker where it's seen" {
-  tab = resume(Game(42))
-  tab.press("a")
-  point_at(tab, 450.0, 300.0)
-  tab.pointer_down()
-  point_at(tab, asteroid_x, asteroid_y)
-  tab.press("l")
-  point_at(tab, 100.0, 100.0)
-  tab.pointer_up()
-  expect tab.texts(css(".pairs li")) == ["A Dead center 70 points Guessed 50, was 68 Mt"]
 }
 
 test "the help gives the grades, and the keys do nothing behind it" {

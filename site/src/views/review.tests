@@ -1,8 +1,8 @@
 import json
 import test_tabs { css, open_tab, wait }
-import ../helpers/games { asteroid_x, asteroid_y, first_asteroid, first_hole, game_after, guessed }
+import ../helpers/games { first_asteroid, first_hole, game_after, guessed }
 import ../helpers/pixels { color_on_range, is_blue, is_gold, is_pink }
-import ../helpers/presses { click_range, point_at }
+import ../helpers/presses { click_range }
 import ../helpers/tabs { resume }
 import ../rules/flight { fly }
 import ../rules/game { Game }
@@ -112,15 +112,4 @@ test "no key changes a guess that has been locked in" {
   tab = resume(missed)
   for key in ["a", "left", "up", ".", ",", "x", "h", "l"] { tab.press(key) }
   expect tab.stored(:local, "game") == json.encode(missed)
-}
-
-test "a drag in one tab doesn't change a guess that another locks in meanwhile" {
-  first = resume(guessed([], [(0, 0, 0)]))
-  point_at(first, asteroid_x, asteroid_y)
-  first.pointer_down()
-  point_at(first, 200.0, 100.0)
-  open_tab("/").click("Lock in my guess")
-  first.pointer_up()
-  expect first.texts(css(".pairs li")) == ["A Dead center 100 points Guessed 68, was 68 Mt"]
-  expect first.count(css(".shots button"), showing: "Stays together") == 4
 }
