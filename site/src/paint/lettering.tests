@@ -1,11 +1,12 @@
 import test_tabs { BrowserTab, css, open_blank_tab, wait }
 import ../helpers/fakes { Reader }
-import ../helpers/games { after_a_volley, first_asteroid, guessed, marked, old_seventh_hole }
-import ../helpers/pixels { camera_of, canvas, is_pink }
+import ../helpers/games { after_a_volley, guessed, marked, old_seventh_hole }
+import ../helpers/pixels { camera_of, is_pink }
 import ../helpers/presses { aim_at, point_at }
 import ../helpers/tabs {
   longest_volley, open_saved, own_ball_list, resume, saved_game, whole_volley,
 }
+import ../helpers/words { Word, read_range }
 import ../rules/aim { Aim }
 import ../rules/course
 import ../rules/grip
@@ -14,24 +15,8 @@ import ../rules/replay { replay_all }
 
 with test_tabs, Lettering = Reader {}
 
-// `at` is on the range.
-data Word { text: Text, at: Vector }
-
 // The range stands up on the first of these, and lies down on the second.
 const screens = [(700, 1100), (1280, 800)]
-
-// All the words of one frame, which is the one that a change of size causes.
-fn read_range(tab: BrowserTab, screen: (Int, Int)) -> List<Word> {
-  wait(1s)
-  earlier = Lettering.write.calls.size
-  tab.resize(screen.0, screen.1)
-  wait(1s)
-  fitted = camera_of(tab)
-  Lettering.write.calls[earlier..].map(call => Word {
-    text: call.args.text,
-    at: fitted.to_range(call.args.at),
-  })
-}
 
 // The words that are level with this point, and within `reach` yards to either side of it.
 fn words_by(words: [Word], x: Int, y: Int, reach: F64 = 1.0) -> List<Text> {
@@ -197,23 +182,4 @@ test "an older game takes four own balls, and then no number in its replay overl
       }
     }
   }
-}
-
-test "whatever stands still on the range is painted again, once, when the canvas is restored" {
-  set_time_limit(240s)
-  keys: List<Text> = each([], ["b"], ["h"], ["l"], ["l", "r"])
-  tab = resume(after_a_volley([first_asteroid], []))
-  tab.set_frame_rate(5)
-  for key in keys { tab.press(key) }
-  wait(whole_volley)
-  frame = read_range(tab, screens[0]).map(word => word.text)
-  saved = saved_game(tab)
-  for _ in 0..2 {
-    earlier = Lettering.write.calls.size
-    tab.fire_event(canvas(), "contextrestored")
-    wait(1s)
-    expect frame.size >= 8 and Lettering.write.calls[earlier..].map(call => call.args.text) == frame
-  }
-
-  expect saved_game(tab) == saved
 }

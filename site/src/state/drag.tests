@@ -1,8 +1,6 @@
 import json
 import test_tabs { css, open_tab }
-import ../helpers/games {
-  after_a_volley, asteroid_x, asteroid_y, game_after, guessed, marked, marker_a,
-}
+import ../helpers/games { after_a_volley, asteroid_x, asteroid_y, game_after, guessed, marked, marker_a }
 import ../helpers/presses { point_at, slide, touch }
 import ../helpers/tabs { marker_cards, resume, shown_aim }
 import ../rules/game { Game }

@@ -1,8 +1,6 @@
 import random
 import test_tabs { BrowserTab, css, wait }
-import ../helpers/games {
-  after_a_volley, asteroid_x, asteroid_y, exact_game, first_asteroid, guessed, marked,
-}
+import ../helpers/games { after_a_volley, asteroid_x, asteroid_y, exact_game, first_asteroid, guessed, marked }
 import ../helpers/pixels { canvas, pixel_of }
 import ../helpers/presses { slide, touch }
 import ../helpers/tabs { marker_cards, on_a_phone, ring_line, saved_game, shown_aim, whole_volley }
