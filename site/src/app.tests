@@ -1,7 +1,7 @@
 import test_tabs { BoundingBox, BrowserTab, css, open_blank_tab, open_tab, wait }
 import ./helpers/games { first_hole, game_after, guessed, old_seventh_hole }
 import ./helpers/pixels { canvas, is_gold, pixel_of }
-import ./helpers/tabs { open_saved, phone, resume, whole_volley }
+import ./helpers/tabs { open_saved, phone, resume, selected_letter, whole_volley }
 import ./rules/flight { fly }
 import ./rules/game { Game }
 import ./rules/vector { Vector }
@@ -68,7 +68,7 @@ test "at 390 by 700, the range and the controls for guessing or aiming need no s
   set_time_limit(120s)
   tab = open_saved(phone(has_touch_screen: each(false, true)), old_seventh_hole)
   for letter in ["A", "B", "C"] {
-    expect tab.texts(css(".selected .letter")) == [letter]
+    expect selected_letter(tab) == letter
     expect_in_view(tab, [
       "Hit the balls",
       "Aim my own ball",

@@ -30,6 +30,7 @@ pub fn on_a_phone(saved: Game) -> BrowserTab { open_saved(phone(), json.encode(s
 pub fn saved_game(tab: BrowserTab) -> Game { json.decode<Game>(tab.stored(:local, "game") else "") }
 
 pub fn marker_cards(tab: BrowserTab) -> List<Text> { tab.texts(css(".markers li:not(.unplaced)")) }
+pub fn selected_letter(tab: BrowserTab) -> Text { tab.texts(css(".selected .letter")).join("") }
 pub fn own_ball_list(tab: BrowserTab) -> List<Text> { tab.texts(css(".own-balls li")) }
 pub fn shown_aim(tab: BrowserTab) -> List<Text> { tab.texts(css(".setting b")) }
 pub fn is_aiming(tab: BrowserTab) -> Bool { tab.is_visible("Hit my ball") }

@@ -1,9 +1,13 @@
 import random
 import test_tabs { BrowserTab, css, wait }
-import ../helpers/games { after_a_volley, asteroid_x, asteroid_y, exact_game, first_asteroid, guessed, marked }
+import ../helpers/games {
+  after_a_volley, asteroid_x, asteroid_y, exact_game, first_asteroid, guessed, marked,
+}
 import ../helpers/pixels { canvas, pixel_of }
 import ../helpers/presses { slide, touch }
-import ../helpers/tabs { marker_cards, on_a_phone, ring_line, saved_game, shown_aim, whole_volley }
+import ../helpers/tabs {
+  marker_cards, on_a_phone, ring_line, saved_game, selected_letter, shown_aim, whole_volley,
+}
 import ../rules/game { Game }
 import ../rules/grip
 import ../rules/range { Mass }
@@ -65,8 +69,8 @@ fn partly_marked(marker_count: Int) -> Game {
 }
 
 // The saved game, the panel's words and sliders, and which marker is selected.
-fn guess_and_aim(tab: BrowserTab) -> (Game, Text, List<Text>) {
-  (saved_game(tab), tab.screen(), tab.texts(css(".selected .letter")))
+fn guess_and_aim(tab: BrowserTab) -> (Game, Text, Text) {
+  (saved_game(tab), tab.screen(), selected_letter(tab))
 }
 
 type Accident = finger_on_range | finger_beside_range | turn | turn_and_back

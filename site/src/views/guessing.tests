@@ -2,7 +2,7 @@ import test_tabs { css, wait }
 import ../helpers/games { first_hole, game_after, marked }
 import ../helpers/pixels { canvas, color_on_range, is_blue }
 import ../helpers/presses { click_range, point_at }
-import ../helpers/tabs { marker_cards, resume, whole_volley }
+import ../helpers/tabs { marker_cards, resume, selected_letter, whole_volley }
 import ../rules/flight { fly }
 import ../rules/game { Game }
 import ../rules/vector { Vector }
@@ -43,9 +43,9 @@ test "a click or a tap on a marker's card selects it" {
   tab = resume(game_after([50, 50]))
   for _ in 0..2 { tab.press("a") }
   tab.click(css(".letter", text: "A"))
-  expect tab.texts(css(".selected .letter")) == ["A"]
+  expect selected_letter(tab) == "A"
   tab.tap(css(".letter", text: "B"))
-  expect tab.texts(css(".selected .letter")) == ["B"]
+  expect selected_letter(tab) == "B"
 }
 
 test "a click off the range, or with the other button, places nothing" {

@@ -1,9 +1,11 @@
 import json
 import test_tabs { css, open_blank_tab, open_tab, wait }
 import ../helpers/games { asteroid_x, asteroid_y }
+import ../helpers/pixels { colors_at }
 import ../helpers/presses { click_range }
 import ../helpers/tabs { marker_cards }
 import ../rules/game { Game }
+import ../rules/vector { Vector }
 
 with test_tabs
 
@@ -19,6 +21,25 @@ test "the first screen shows each step in turn, and starts no game until Tee off
   expect tab.stored(:local, "game") is none
   tab.click("Tee off")
   expect tab.is_visible("Find 1 dark asteroid") and tab.is_focused("Hit the balls")
+}
+
+test "with reduced motion, the first screen stands still at its last step" {
+  set_time_limit(120s)
+  tab = open_blank_tab()
+  tab.set_reduced_motion(true)
+  tab.visit("/")
+  tab.set_frame_rate(5)
+  wait(400ms)
+
+  // These cross the demo's rock, and its shots' trails.
+  points = List.filled_by(100, step => Vector { x: 470.0, y: 6.0 * F64(step) })
+  at_first = colors_at(tab, points)
+  expect at_first[48].a == 255
+  for _ in 0..2 {
+    expect tab.texts(css(".lessons .current b")) == ["Compare"]
+    wait(5s)
+    expect colors_at(tab, points) == at_first
+  }
 }
 
 test "a new player who follows a link plays its course" {

@@ -1,6 +1,6 @@
 import json
 import test_tabs { css, open_tab, wait }
-import ../helpers/games { first_asteroid, first_hole, game_after, guessed }
+import ../helpers/games { first_asteroid, first_hole, game_after, guessed, marked, marker_a }
 import ../helpers/pixels { color_on_range, is_blue, is_gold, is_pink }
 import ../helpers/presses { click_range }
 import ../helpers/tabs { resume }
@@ -88,6 +88,18 @@ test "picking out a shot dims the others, until it's pressed again" {
     wait(200ms)
     expect is_gold(tab, point) == is_bright
   }
+}
+
+test "a shot that was picked out on one hole isn't on the next" {
+  var playing = marked(1, [marker_a])
+  expect playing.lock_in()
+  tab = resume(playing)
+  picked = css(".shots [aria-pressed=true]")
+  tab.click("2 Parts at 355 yd")
+  expect tab.texts(picked) == ["2 Parts at 355 yd"]
+  for key in ["n", "a", "l"] { tab.press(key) }
+  expect tab.is_visible("Hole 2 of 9") and tab.is_visible("28 of 100 points")
+  expect tab.count(css(".shots button")) == 4 and tab.count(picked) == 0
 }
 
 test "the replay can be wound back, played and paused" {

@@ -1,5 +1,5 @@
 import test_tabs { css, open_tab, wait }
-import ../helpers/games { game_after, last_hole }
+import ../helpers/games { exact_game, game_after, last_hole }
 import ../helpers/tabs { resume, saved_game }
 
 with test_tabs
@@ -35,4 +35,14 @@ test "the last hole leads to the whole card, which can be copied, and then to a 
   tab.click("New course")
   expect tab.is_visible("Hole 1 of 9") and tab.count(css("dialog")) == 0
   expect saved_game(tab).is_untouched() and saved_game(tab).course != 42
+}
+
+test "with no hole played, the card says so, and a challenge is just the course and its link" {
+  tab = resume(exact_game())
+  tab.click("Scorecard")
+  expect tab.texts(css("dialog h2")) == ["No holes played yet"]
+  tab.click("Copy a challenge")
+  lines = (tab.copied() else "").split('\n').list()
+  expect lines.size == 2 and lines[0] == "Find the Dark Asteroid, course 42"
+  expect lines[1].starts_with("http") and lines[1].ends_with("/?course=42")
 }
