@@ -3,7 +3,8 @@
 // under the built site, and compares the range's pixels with what they were.
 import assert from "node:assert/strict"
 import { setTimeout as sleep } from "node:timers/promises"
-import { close, inPage, openSite, send, until } from "./shared/chromium.mjs"
+import { close, inPage, send, until } from "./shared/chromium.mjs"
+import { openExactGame } from "./shared/game.mjs"
 
 // This runs in the page. It reads a copy of the range, since a canvas that's read is soon taken off
 // the graphics process.
@@ -27,11 +28,8 @@ async function expectRangeBack() {
 }
 
 try {
-  const game = { course: 42, hole: 1, markers: [{ x: 717, y: 300, weight: 68 }], volleys_used: 3 }
-  await openSite(`${pixels}
-    addEventListener("contextrestored", () => { window.isRestored = true }, { capture: true })
-    localStorage.game ??= '${JSON.stringify(game)}'`)
-  await until(`document.querySelector(".lock")`)
+  await openExactGame(3, `${pixels}
+    addEventListener("contextrestored", () => { window.isRestored = true }, { capture: true })`)
   await expectRangeBack()
 
   await inPage(`document.querySelector(".lock").click()`)

@@ -44,9 +44,11 @@ export async function send(method, params, sessionId) {
 const { targetId } = await send("Target.createTarget", { url: "about:blank" })
 const { sessionId } = await send("Target.attachToTarget", { targetId, flatten: true })
 
+export const sendToTab = (method, params) => send(method, params, sessionId)
+
 export async function inPage(expression) {
   const options = { expression, awaitPromise: true, returnByValue: true, userGesture: true }
-  return (await send("Runtime.evaluate", options, sessionId)).result.value
+  return (await sendToTab("Runtime.evaluate", options)).result.value
 }
 
 export async function until(condition) {
@@ -59,9 +61,9 @@ export async function until(condition) {
 
 // `source` runs in the page before the page's own script.
 export async function openSite(source) {
-  await send("Page.enable", {}, sessionId)
-  await send("Page.addScriptToEvaluateOnNewDocument", { source }, sessionId)
-  await send("Page.navigate", { url: `http://127.0.0.1:${server.address().port}/` }, sessionId)
+  await sendToTab("Page.enable", {})
+  await sendToTab("Page.addScriptToEvaluateOnNewDocument", { source })
+  await sendToTab("Page.navigate", { url: `http://127.0.0.1:${server.address().port}/` })
 }
 
 export async function close() {

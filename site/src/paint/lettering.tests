@@ -3,7 +3,9 @@ import ../helpers/fakes { Reader }
 import ../helpers/games { after_a_volley, guessed, marked, old_seventh_hole }
 import ../helpers/pixels { camera_of, is_pink }
 import ../helpers/presses { aim_at, point_at }
-import ../helpers/tabs { longest_volley, open_saved, own_ball_list, resume, saved_game, whole_volley }
+import ../helpers/tabs {
+  longest_volley, open_saved, own_ball_list, resume, saved_game, whole_volley,
+}
 import ../helpers/words { Word, read_range }
 import ../rules/aim { Aim }
 import ../rules/course

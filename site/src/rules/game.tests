@@ -1,7 +1,5 @@
 import ../helpers/games { hunch }
 
-
-
 const anywhere = Mass { x: 10, y: 10, weight: 50 }
 
 fn guess_exactly(edit game: Game) {

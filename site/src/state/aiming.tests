@@ -3,7 +3,9 @@ import test_tabs { BrowserTab, css, open_tab, wait }
 import ../helpers/games { after_a_volley, first_hole, game_after, hunch, marker_a }
 import ../helpers/pixels { is_gold, is_violet }
 import ../helpers/presses { aim_at, click_range, point_at }
-import ../helpers/tabs { is_aiming, marker_cards, own_ball_list, resume, saved_game, shown_aim, whole_volley }
+import ../helpers/tabs {
+  is_aiming, marker_cards, own_ball_list, resume, saved_game, shown_aim, whole_volley,
+}
 import ../rules/flight { fly }
 import ../rules/game { Game }
 

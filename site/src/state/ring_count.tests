@@ -1,6 +1,8 @@
 import json
 import test_tabs { BrowserTab, css, open_tab, wait }
-import ../helpers/games { after_a_volley, asteroid_x, asteroid_y, first_asteroid, game_after, guessed, marker_a }
+import ../helpers/games {
+  after_a_volley, asteroid_x, asteroid_y, first_asteroid, game_after, guessed, marker_a,
+}
 import ../helpers/pixels { is_pink }
 import ../helpers/presses { aim_at, point_at }
 import ../helpers/tabs { longest_volley, resume, ring_line, saved_game, whole_volley }
