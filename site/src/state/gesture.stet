@@ -1,9 +1,8 @@
 // A gesture lasts from a first press until the last finger lifts. This calls off one that the
 // player can't have meant, wherever on the page it began.
 import browser
-import ./aiming
 import ./double_press
-import ./guess
+import ./drag
 
 // Half a turn changes only the angle, and a window can change its shape without it.
 data Facing { angle: Int, is_upright: Bool }
@@ -63,6 +62,5 @@ fn call_off_if_turned() {
 
 fn call_off() {
   @is_called_off = true
-  guess.call_off()
-  aiming.call_off()
+  drag.undo_with_selection()
 }

@@ -1,18 +1,15 @@
 // The markers as the player sees them, including one that's in the middle of being dragged.
-import ../rules/grip { Grip, grip_at, new_marker }
+import ../rules/grip
 import ../rules/range { Mass }
 import ../rules/vector { Vector }
-import ./aiming
+import ./drag
 import ./session
 
-// Nothing is saved until the pointer lets go, so a drag that's interrupted leaves no mark.
-data Drag { pointer: Int, grip: Grip, marker: Mass, chosen_before: Int }
-
-var drag: Drag? = none
-var last_chosen = 0
+// This may be past the last marker, once some have gone.
+pub var last_chosen = 0
 
 pub live markers =
-  with_drag(session.current.markers, if session.is_guessing { @drag } else { none })
+  with_drag(session.current.markers, if session.is_guessing { drag.unsaved_marker } else { none })
 
 pub live selected: Int? = if @markers.is_empty() {
   none
@@ -20,27 +17,22 @@ pub live selected: Int? = if @markers.is_empty() {
   min(@last_chosen, @markers.size - 1)
 }
 
-fn with_drag(take saved: List<Mass>, held: Drag?) -> List<Mass> {
-  moving = held else return saved
-  if moving.grip.index < saved.size {
-    saved[moving.grip.index] = moving.marker
-  } else {
-    saved.push(moving.marker)
-  }
-
+fn with_drag(take saved: List<Mass>, unsaved: (Int, Mass)?) -> List<Mass> {
+  (index, marker) = unsaved else return saved
+  if index < saved.size { saved[index] = marker } else { saved.push(marker) }
   saved
 }
 
 pub fn select(index: Int) { @last_chosen = index }
 
 pub fn put(index: Int, marker: Mass) {
-  cancel_drag()
+  drag.undo_marker()
   select(index)
   session.put_marker(index, marker)
 }
 
 pub fn add() {
-  cancel_drag()
+  drag.undo_marker()
   if session.current.markers_left() > 0 { put(@markers.size, grip.marker_beside(@markers)) }
 }
 
@@ -57,59 +49,6 @@ pub fn weigh(megatons: Int) {
 }
 
 pub fn remove(index: Int) {
-  cancel_drag()
+  drag.undo_marker()
   session.remove_marker(index)
-}
-
-pub fn press(pointer: Int, point: Vector, leeway: F64) {
-  if not session.is_guessing or aiming.is_active { return }
-  if @drag is some(held) and held.pointer != pointer { return }
-  cancel_drag()
-  taken = grip_at(@markers, point, leeway) else (grip_in_the_open(point) else return)
-  @drag = Drag { pointer, grip: taken, marker: taken.marker, chosen_before: @last_chosen }
-  select(taken.index)
-}
-
-// A press on open ground adds a marker. Once they're all out, it fetches the selected one.
-fn grip_in_the_open(point: Vector) -> Grip? {
-  if not range.contains(point) { return none }
-  if session.current.markers_left() > 0 {
-    return Grip { index: @markers.size, marker: new_marker(point), part: :body, from: point }
-  }
-
-  index = try @selected
-  marker = Mass { ..new_marker(point), weight: @markers[index].weight }
-  Grip { index, marker, part: :body, from: point }
-}
-
-pub fn drag_to(pointer: Int, point: Vector) {
-  if edit @drag is some(held) and held.pointer == pointer {
-    held.marker = held.grip.dragged_to(point)
-  }
-}
-
-pub fn release(pointer: Int) {
-  if @drag?.pointer == pointer { let_go() }
-}
-
-pub fn let_go() {
-  if @drag is some(held) { put(held.grip.index, held.marker) }
-}
-
-pub fn interrupt(pointer: Int) {
-  if @drag?.pointer == pointer { call_off() }
-}
-
-pub fn call_off() {
-  if @drag is some(held) { select(held.chosen_before) }
-  cancel_drag()
-}
-
-pub fn cancel_drag() { @drag = none }
-
-// If the game moves on under a drag, as it may in another tab, the drag no longer means anything.
-task drop_stale_drag {
-  restart on session.current.hole, session.current.card, session.current.markers
-
-  cancel_drag()
 }

@@ -2,7 +2,7 @@
 import ../rules/scoring { grade_of }
 import ./aiming
 import ./answer
-import ./guess
+import ./drag
 import ./playback
 import ./session
 import ./sheets
@@ -19,7 +19,7 @@ pub fn hit() {
 
 pub fn start_aiming() {
   if not @can_aim { return }
-  guess.let_go()
+  drag.save()
   aiming.start()
   Window.focus("task")
 }
@@ -38,7 +38,7 @@ pub fn hit_own() {
 
 pub fn lock_in() {
   if aiming.is_active { return }
-  guess.let_go()
+  drag.save()
   if not session.lock_in() { return }
   playback.replay()
   answer.light_up()

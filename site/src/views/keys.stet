@@ -3,6 +3,7 @@ import widgets/shortcuts { Command }
 import ../rules/aim { Step }
 import ../rules/vector { Vector }
 import ../state/aiming
+import ../state/drag
 import ../state/guess
 import ../state/moves
 import ../state/playback
@@ -108,7 +109,7 @@ fn run(chosen: Action) {
     :nudge(yards) => guess.nudge(stage.camera.direction_on_range(yards))
     :weigh(megatons) => guess.weigh(megatons)
     :remove => guess.remove(guess.selected else return)
-    :cancel_drag => guess.cancel_drag()
+    :cancel_drag => drag.undo_marker()
     :lock_in => moves.lock_in()
     :start_aiming => moves.start_aiming()
     :step_aim(by) => aiming.step(by)

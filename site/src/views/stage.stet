@@ -11,6 +11,7 @@ import ../rules/replay { replay_all }
 import ../rules/vector { Vector }
 import ../state/aiming
 import ../state/answer
+import ../state/drag
 import ../state/gesture
 import ../state/guess
 import ../state/playback
@@ -35,29 +36,17 @@ pub view Stage() {
 
   fn press(event: PointerEvent) {
     if gesture.is_called_off { return }
-    guess.press(event.id, point_of(event), leeway_of(event))
-    aiming.press(event.id, point_of(event), leeway_of(event))
+    drag.start(event.id, point_of(event), leeway_of(event))
   }
 
   fn follow(event: PointerEvent) {
     (point, leeway) = (point_of(event), leeway_of(event))
-    guess.drag_to(event.id, point)
-    aiming.drag_to(event.id, point)
+    if drag.is_made_by(event.id) { drag.move_to(point) }
     @is_over_handle = if aiming.is_active {
       aiming.current.hold_at(point, leeway) is some(:sliding(_))
     } else {
       grip.grip_at(guess.markers, point, leeway) is not none
     }
-  }
-
-  fn release(event: PointerEvent) {
-    guess.release(event.id)
-    aiming.release(event.id)
-  }
-
-  fn interrupt(event: PointerEvent) {
-    guess.interrupt(event.id)
-    aiming.interrupt(event.id)
   }
 
   <div class="stage">
@@ -69,8 +58,8 @@ pub view Stage() {
       class.grabbable={@is_over_handle}
       on.pointerdown={if event.button == 0 { press(event) }}
       on.pointermove={follow(event)}
-      on.pointerup={release(event)}
-      on.pointercancel={interrupt(event)}
+      on.pointerup={if drag.is_made_by(event.id) { drag.save() }}
+      on.pointercancel={if drag.is_made_by(event.id) { drag.undo_with_selection() }}
       on.mount={await animate(element)}
     ></canvas>
   </div>
