@@ -1,13 +1,10 @@
-// What can be seen on the range, and when.
 import test_tabs { BrowserTab, TestColor, wait }
 import ../helpers/games { first_hole, guessed, marked, marker_a, seventh_hole }
 import ../helpers/pixels { color_on_range, colors_at, has_ring, is_blue, is_gold, is_pink }
 import ../helpers/tabs { resume, whole_volley }
-import ../rules/course
 import ../rules/flight { fly }
 import ../rules/game { Game }
 import ../rules/range { Mass }
-import ../rules/replay { replay_all }
 import ../rules/vector { Vector }
 import ../rules/volley
 

@@ -9,7 +9,7 @@ import ../state/moves
 import ../state/playback
 import ../state/session
 import ../state/sheets
-import ./stage
+import ../state/viewport
 
 // A nudge is in yards, the way that they lie on the screen.
 pub type Action =
@@ -73,7 +73,7 @@ fn aiming_commands(is_upright: Bool) -> List<Command<Action>> {
   ]
 }
 
-pub live while_aiming = aiming_commands(stage.camera.is_upright())
+pub live while_aiming = aiming_commands(viewport.camera.is_upright())
 
 const reviewing: List<Command<Action>> = [
   Command { id: :toggle_replay, label: "Play or pause the replay", keys: "r" },
@@ -106,7 +106,7 @@ fn run(chosen: Action) {
     :hit => moves.hit()
     :add => guess.add()
     :select_next => guess.select_next()
-    :nudge(yards) => guess.nudge(stage.camera.direction_on_range(yards))
+    :nudge(yards) => guess.nudge(viewport.camera.direction_on_range(yards))
     :weigh(megatons) => guess.weigh(megatons)
     :remove => guess.remove(guess.selected else return)
     :cancel_drag => drag.undo_marker()
