@@ -8,9 +8,9 @@ pub fn paint_ghosts(brush: Brush, replays: [Replay], time: F64) {
   for index, replay in replays { paint_ghost(brush, replay, time - volley.launch_time(index)) }
 }
 
-pub fn paint_balls(brush: Brush, replays: [Replay], first_own: Int, time: F64) {
+pub fn paint_balls(brush: Brush, replays: [Replay], time: F64) {
   for index, replay in replays {
-    paint_real(brush, replay.real, time - volley.launch_time(index), shot_ink(index, first_own))
+    paint_real(brush, replay.real, time - volley.launch_time(index), shot_ink(replay.owner))
   }
 }
 

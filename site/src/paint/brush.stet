@@ -2,6 +2,7 @@
 // easy to see on a small screen.
 import browser
 import math { pi, tau }
+import ../rules/flight { Owner }
 import ../rules/vector { Vector }
 import ./camera { Camera }
 import ./lettering { Lettering }
@@ -18,9 +19,9 @@ pub table Ink | rgb: Str {
 
 pub fn Ink.at(self, opacity: F64) -> Text { "rgb({@rgb} / {opacity.to_fixed(3)})" }
 
-// The color of the shot at `index`, if those from `first_own` on are the player's.
-pub fn shot_ink(index: Int, first_own: Int) -> Ink {
-  if index < first_own { :real } else { :own }
+pub table shot_ink(owner: Owner) -> Ink {
+  :machine => :real
+  :player  => :own
 }
 
 pub data Brush { pen: CanvasRenderingContext2D, camera: Camera }

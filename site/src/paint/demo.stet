@@ -42,7 +42,7 @@ pub fn scene_at(time: F64) -> Scene {
     }
   }
 
-  Scene { shots, first_own: shots.size, replays, time: volley_time, lighting, shows_balls: true }
+  Scene { shots, replays, time: volley_time, lighting, shows_balls: true }
 }
 
 // The marker glides into place, and then grows.

@@ -13,7 +13,6 @@ data Badge { index: Int, point: Vector, is_tee: Bool, since: F64 }
 pub fn paint_numbers(
   brush: Brush,
   replays: [Replay],
-  first_own: Int,
   time: F64,
   singled_out: Int?,
   words: [Obstacle],
@@ -24,7 +23,7 @@ pub fn paint_numbers(
     badge = badges[at]
     if time < badge.since { continue }
     spot = brush.camera.to_range(found else continue)
-    ink = if badge.is_tee { shot_ink(badge.index, first_own) } else { :parting }
+    ink = if badge.is_tee { shot_ink(replays[badge.index].owner) } else { :parting }
     shown.push((badge, spot, ink, trails.strength_of(badge.index, singled_out)))
   }
 

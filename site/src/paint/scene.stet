@@ -22,10 +22,9 @@ pub type Lighting =
   | lit(pairs: List<Pair>, light: F64, singled_out: Int?)
 
 // `time` is how far the volley has got, in ticks. `shows_balls` covers all that goes with them too:
-// their glow, their rings and the machine's flash. The shots from `first_own` on are the player's.
+// their glow, their rings and the machine's flash.
 pub data Scene {
   shots: List<Shot>,
-  first_own: Int,
   replays: List<Replay>,
   time: F64,
   lighting: Lighting,
@@ -41,7 +40,6 @@ pub fn while_aiming(ball: Aim, guess: [Mass]) -> Scene {
 
   Scene {
     shots: [],
-    first_own: 0,
     replays: [],
     time: 0.0,
     lighting: :dark(guess, none),
@@ -85,9 +83,7 @@ pub fn paint(brush: Brush, scene: Scene) {
     :lit(pairs, light, singled_out) => paint_lit(brush, scene, pairs, light, singled_out)
   }
 
-  if scene.shows_balls {
-    balls.paint_balls(brush, scene.replays, scene.first_own, scene.time)
-  }
+  if scene.shows_balls { balls.paint_balls(brush, scene.replays, scene.time) }
 }
 
 fn paint_dark(brush: Brush, scene: Scene, guess: [Mass], selected: Int?) {
@@ -105,14 +101,14 @@ fn paint_dark(brush: Brush, scene: Scene, guess: [Mass], selected: Int?) {
 fn paint_lit(brush: Brush, scene: Scene, pairs: [Pair], light: F64, singled_out: Int?) {
   backdrop.paint_grid(brush, pairs.map(pair => between(pair, light)))
   for pair in pairs { rocks.paint_rock(brush, pair.asteroid, light) }
-  trails.paint_trails(brush, scene.replays, scene.first_own, scene.time, singled_out)
+  trails.paint_trails(brush, scene.replays, scene.time, singled_out)
   for index, pair in pairs {
     rocks.paint_pairing(brush, pair, light)
     markers.paint_marker(brush, index, pair.marker)
   }
 
   words = other_words(brush, pairs)
-  numbers.paint_numbers(brush, scene.replays, scene.first_own, scene.time, singled_out, words)
+  numbers.paint_numbers(brush, scene.replays, scene.time, singled_out, words)
   if scene.shows_balls { balls.paint_ghosts(brush, scene.replays, scene.time) }
 }
 

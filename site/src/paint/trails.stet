@@ -13,12 +13,12 @@ pub fn strength_of(index: Int, singled_out: Int?) -> F64 {
   if singled_out is none or singled_out == index { 1.0 } else { 0.15 }
 }
 
-pub fn paint_trails(brush: Brush, replays: [Replay], first_own: Int, time: F64, singled_out: Int?) {
+pub fn paint_trails(brush: Brush, replays: [Replay], time: F64, singled_out: Int?) {
   for index, replay in replays {
     age = time - volley.launch_time(index)
     if age < 0.0 { continue }
     strength = strength_of(index, singled_out)
-    ink = shot_ink(index, first_own)
+    ink = shot_ink(replay.owner)
     paint_rungs(brush, replay, age, strength)
     brush.line(flown(replay.real, age), ink.at(0.9 * strength), width: 2.5)
     brush.line(flown(replay.guessed, age), Ink.guess.at(strength), width: 2.0, dash: 6.0)

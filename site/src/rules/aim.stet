@@ -22,10 +22,11 @@ pub const rail_x = -38.0
 pub const first_aim = Aim { tee: 300, angle: 0, speed: 200 }
 
 pub fn Aim.shot(self) -> Shot {
-  claim result.tee == @tee
+  claim result.tee == @tee and result.owner == :player
 
   radians = F64(@angle).to_radians()
-  Shot { tee: @tee, velocity: Vector { x: radians.cos(), y: radians.sin() } * F64(@speed) }
+  velocity = Vector { x: radians.cos(), y: radians.sin() } * F64(@speed)
+  Shot { tee: @tee, velocity, owner: :player }
 }
 
 // A change to one of the three numbers, which stops at that one's limit.

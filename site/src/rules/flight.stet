@@ -13,8 +13,11 @@ const gravity = 21_000.0
 // at an absurd speed.
 const softening = 22.0
 
+// Who aimed a shot. It makes no difference to the flight.
+pub type Owner = machine | player
+
 // How the machine hits one ball: from where on its rail, and how fast in yards a second.
-pub data Shot { tee: Across, velocity: Vector }
+pub data Shot { tee: Across, velocity: Vector, owner: Owner = :machine }
 
 pub fn Shot.start(self) -> Vector { Vector { x: 0.0, y: F64(@tee) } }
 

@@ -16,8 +16,3 @@ pub fn Lineup.shots(self, machine_shots: [Shot]) -> List<Shot> {
     :alone(_, ball) => [ball.shot()]
   }
 }
-
-// The shots from this index on are the player's.
-pub fn Lineup.first_own(self, machine_shots: [Shot]) -> Int {
-  if self is :all(_) { machine_shots.size } else { 0 }
-}

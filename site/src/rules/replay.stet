@@ -1,12 +1,12 @@
 // Flies the same shots through the real asteroids and through the player's markers.
-import ./flight { Flight, Shot, fly }
+import ./flight { Flight, Owner, Shot, fly }
 import ./range { Mass }
 
 // Two flying balls have parted company once they're more than a ball's width apart, in yards.
 pub const parting_gap = 10.0
 
 // One shot's two flights. `parting` is the first tick at which they've parted, if they ever do.
-pub data Replay { real: Flight, guessed: Flight, parting: Int? }
+pub data Replay { owner: Owner, real: Flight, guessed: Flight, parting: Int? }
 
 pub fn replay_all(shots: [Shot], asteroids: [Mass], markers: [Mass]) -> List<Replay> {
   // Both flights come from one launch and one physics, and differ only in the masses.
@@ -16,11 +16,12 @@ pub fn replay_all(shots: [Shot], asteroids: [Mass], markers: [Mass]) -> List<Rep
       and identical(result[index].guessed, fly(shot, markers))
   }
 
+  claim every index, shot in shots { result[index].owner == shot.owner }
   claim every replay in result { replay.parting == first_parting(replay.real, replay.guessed) }
 
   shots.map(shot => {
     (real, guessed) = (fly(shot, asteroids), fly(shot, markers))
-    Replay { real, guessed, parting: first_parting(real, guessed) }
+    Replay { owner: shot.owner, real, guessed, parting: first_parting(real, guessed) }
   })
 }
 

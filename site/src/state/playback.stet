@@ -22,7 +22,6 @@ live lineup: Lineup =
   (if session.is_guessing { @paid_for } else { none }) else :all(session.current.own_balls)
 
 pub live shots = @lineup.shots(session.round.shots)
-pub live first_own = @lineup.first_own(session.round.shots)
 pub live lone_ball = if @lineup is :alone(_, ball) { some(ball) } else { none }
 pub live replays = replay_all(@shots, session.round.asteroids, guess.markers)
 pub live duration = volley.duration(@replays)

@@ -68,7 +68,6 @@ pub fn current_scene() -> Scene {
 
   Scene {
     shots: playback.shots,
-    first_own: playback.first_own,
     replays: playback.replays,
     time: playback.time,
     lighting,

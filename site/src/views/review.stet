@@ -66,7 +66,7 @@ view ReplayControls() {
 view Shots() {
   <div class="shots" role="group" aria-label="Pick out one shot">
     for index, replay in playback.replays key index {
-      is_own = index >= playback.first_own
+      is_own = replay.owner == :player
       <button
         class="plain"
         class.own={is_own}
