@@ -1,16 +1,16 @@
 // The balls in flight. Each is drawn only where it is now, so it leaves no trail.
 import ../rules/flight { Flight }
 import ../rules/replay { Replay }
-import ../rules/volley { ball_at, brightness }
+import ../rules/volley { Volley, ball_at, brightness }
 import ./brush { Brush, Ink, shot_ink }
 
-pub fn paint_ghosts(brush: Brush, replays: [Replay], time: F64) {
-  for index, replay in replays { paint_ghost(brush, replay, time - volley.launch_time(index)) }
+pub fn paint_ghosts(brush: Brush, volley: Volley) {
+  for index, replay in volley.replays { paint_ghost(brush, replay, volley.age_of(index)) }
 }
 
-pub fn paint_balls(brush: Brush, replays: [Replay], time: F64) {
-  for index, replay in replays {
-    paint_real(brush, replay.real, time - volley.launch_time(index), shot_ink(replay.owner))
+pub fn paint_balls(brush: Brush, volley: Volley) {
+  for index, replay in volley.replays {
+    paint_real(brush, replay.real, volley.age_of(index), shot_ink(replay.owner))
   }
 }
 

@@ -6,7 +6,7 @@ import ../rules/range { Mass }
 import ../rules/replay { replay_all }
 import ../rules/round
 import ../rules/vector { Vector }
-import ../rules/volley
+import ../rules/volley { Volley }
 import ./scene { Lighting, Scene }
 
 pub type Step = watch | mark | compare
@@ -42,7 +42,7 @@ pub fn scene_at(time: F64) -> Scene {
     }
   }
 
-  Scene { shots, replays, time: volley_time, lighting, shows_balls: true }
+  :watching(Volley { shots, replays, time: volley_time }, lighting, shows_balls: true)
 }
 
 // The marker glides into place, and then grows.

@@ -2,22 +2,25 @@
 import browser
 import math { tau }
 import ../rules/aim { Aim, rail_x }
-import ../rules/flight { Shot }
 import ../rules/range
 import ../rules/vector { Vector }
-import ../rules/volley
+import ../rules/volley { Volley, machine_at }
 import ./brush { Brush, Ink }
 
-// `aimed` is how the player has set it, which lasts until it has hit their ball.
-pub fn paint_machine(brush: Brush, shots: [Shot], aimed: Aim?, time: F64, shows_flash: Bool) {
-  rail = [Vector { x: rail_x, y: 8.0 }, Vector { x: rail_x, y: F64(range.width) - 8.0 }]
-  brush.line(rail, "#232a4d", width: brush.pixels(9.0))
-  brush.line(rail, "#59649c", width: brush.pixels(5.0), dash: 2.0)
+// The machine stands just as the player has set it.
+pub fn paint_aimed(brush: Brush, ball: Aim) {
+  paint_rail(brush)
+  paint_at(brush, F64(ball.tee), turn: F64(ball.angle).to_radians(), kick: 0.0)
+}
+
+// The machine slides from tee to tee. If the player has turned it, that lasts until it has hit.
+pub fn paint_hitting(brush: Brush, volley: Volley, shows_flash: Bool) {
+  paint_rail(brush)
 
   // This is 1 at the moment of a hit, and dies away after it.
   var kick = 0.0
-  for index, shot in shots {
-    age = time - volley.launch_time(index)
+  for index, shot in volley.shots {
+    age = volley.age_of(index)
     if 0.0 <= age < 16.0 {
       kick = 1.0 - age / 16.0
       if shows_flash {
@@ -26,12 +29,20 @@ pub fn paint_machine(brush: Brush, shots: [Shot], aimed: Aim?, time: F64, shows_
     }
   }
 
-  straightened = ((time - volley.launch_time(0)) / 30.0).clamp(0.0, 1.0)
-  turn = F64(aimed?.angle else 0).to_radians() * (1.0 - straightened)
-  brush.around(
-    Vector { x: rail_x, y: volley.machine_at(shots, time, stood_at: aimed?.tee) },
-    pen => paint_body(pen, kick, turn),
-  )
+  straightened = (volley.age_of(0) / 30.0).clamp(0.0, 1.0)
+  turn = F64(volley.aimed?.angle else 0).to_radians() * (1.0 - straightened)
+  across = machine_at(volley.shots, volley.time, stood_at: volley.aimed?.tee)
+  paint_at(brush, across, turn: turn, kick: kick)
+}
+
+fn paint_rail(brush: Brush) {
+  rail = [Vector { x: rail_x, y: 8.0 }, Vector { x: rail_x, y: F64(range.width) - 8.0 }]
+  brush.line(rail, "#232a4d", width: brush.pixels(9.0))
+  brush.line(rail, "#59649c", width: brush.pixels(5.0), dash: 2.0)
+}
+
+fn paint_at(brush: Brush, across: F64, turn: F64, kick: F64) {
+  brush.around(Vector { x: rail_x, y: across }, pen => paint_body(pen, kick, turn))
 }
 
 fn paint_body(pen: CanvasRenderingContext2D, kick: F64, turn: F64) {

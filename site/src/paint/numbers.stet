@@ -1,7 +1,7 @@
 // Each shot's number in the replay, at its tee and at the dot where its flights part.
 import ../rules/replay { Replay }
 import ../rules/vector { Vector }
-import ../rules/volley
+import ../rules/volley { Volley, launch_time }
 import ./brush { Brush, Ink, shot_ink }
 import ./spacing { Obstacle, Wish }
 import ./trails
@@ -10,20 +10,14 @@ import ./trails
 data Badge { index: Int, point: Vector, is_tee: Bool, since: F64 }
 
 // Room is found for them all from the start, so none moves as the replay goes on.
-pub fn paint_numbers(
-  brush: Brush,
-  replays: [Replay],
-  time: F64,
-  singled_out: Int?,
-  words: [Obstacle],
-) {
-  badges = badges_of(replays)
+pub fn paint_numbers(brush: Brush, volley: Volley, singled_out: Int?, words: [Obstacle]) {
+  badges = badges_of(volley.replays)
   var shown = List<(Badge, Vector, Ink, F64)>()
   for at, found in spots_of(brush, badges, words) {
     badge = badges[at]
-    if time < badge.since { continue }
+    if volley.time < badge.since { continue }
     spot = brush.camera.to_range(found else continue)
-    ink = if badge.is_tee { shot_ink(replays[badge.index].owner) } else { :parting }
+    ink = if badge.is_tee { shot_ink(volley.replays[badge.index].owner) } else { :parting }
     shown.push((badge, spot, ink, trails.strength_of(badge.index, singled_out)))
   }
 
@@ -49,7 +43,7 @@ pub fn paint_numbers(
 fn badges_of(replays: [Replay]) -> List<Badge> {
   var tees = List<Badge>(), dots = List<Badge>()
   for index, replay in replays {
-    since = volley.launch_time(index)
+    since = launch_time(index)
     tees.push(Badge { index, point: replay.real.at(0), is_tee: true, since })
     tick = replay.parting else continue
     dots.push(Badge { index, point: replay.real.at(tick), is_tee: false, since: since + F64(tick) })

@@ -1,10 +1,10 @@
 // One whole frame of the picture.
 import ../rules/aim { Aim }
-import ../rules/flight { Flight, Shot, fly }
+import ../rules/flight { Flight, fly }
 import ../rules/pairing { Pair }
 import ../rules/range { Mass }
-import ../rules/replay { Replay }
 import ../rules/vector { Vector }
+import ../rules/volley { Volley }
 import ./backdrop
 import ./balls
 import ./brush { Brush, Ink }
@@ -21,95 +21,86 @@ pub type Lighting =
   | dark(guess: List<Mass>, selected: Int?)
   | lit(pairs: List<Pair>, light: F64, singled_out: Int?)
 
-// `time` is how far the volley has got, in ticks. `shows_balls` covers all that goes with them too:
-// their glow, their rings and the machine's flash.
-pub data Scene {
-  shots: List<Shot>,
-  replays: List<Replay>,
-  time: F64,
-  lighting: Lighting,
-  shows_balls: Bool,
-  aimed: Aim? = none,
-  guide: Flight? = none,
-}
+// `shows_balls` covers all that goes with them: their glow, their rings and the machine's flash.
+pub type Scene =
+  | aiming(ball: Aim, guess: List<Mass>, guide: Flight)
+  | watching(volley: Volley, lighting: Lighting, shows_balls: Bool)
 
 // This is given no round, so it can't tell the player anything about one.
 pub fn while_aiming(ball: Aim, guess: [Mass]) -> Scene {
-  claim result.guide is some(guide) and identical(guide, fly(ball.shot(), guess))
-  claim result.replays.is_empty() and result.lighting is :dark(_, _) and not result.shows_balls
+  claim result is :aiming(aimed, shown, guide)
+    and aimed == ball
+    and shown == guess
+    and identical(guide, fly(ball.shot(), guess))
 
-  Scene {
-    shots: [],
-    replays: [],
-    time: 0.0,
-    lighting: :dark(guess, none),
-    shows_balls: false,
-    aimed: ball,
-    guide: fly(ball.shot(), guess),
-  }
+  :aiming(ball, guess, fly(ball.shot(), guess))
 }
 
 pub fn paint(brush: Brush, scene: Scene) {
-  // In the dark, no trail is painted and no rock.
-  claim if scene.lighting is :dark(_, _) {
+  // Once the lights are on, every asteroid is painted.
+  claim if scene is :watching(_, :lit(pairs, light, _), _) {
+    every pair in pairs { rocks.paint_rock(rock: pair.asteroid, light: light) called }
+  }
+
+  // Until then, and while aiming, no trail is and no rock.
+  claim if scene is not :watching(_, :lit(_, _, _), _) {
     trails.paint_trails never called
       and numbers.paint_numbers never called
       and rocks.paint_rock never called
       and rocks.paint_pairing never called
   }
 
-  // Once the lights are on, every asteroid is.
-  claim if scene.lighting is :lit(pairs, light, _) {
-    every pair in pairs { rocks.paint_rock(rock: pair.asteroid, light: light) called }
-  }
-
-  claim if scene.shows_balls {
-    balls.paint_balls(replays: scene.replays, time: scene.time) called
+  claim if scene is :watching(volley, _, true) {
+    balls.paint_balls(volley: volley) called
   } else {
     balls.paint_balls never called and balls.paint_ghosts never called
   }
 
   // The rings fly with the balls, unless it's dark and there's no marker to pull them.
-  claim if scene.shows_balls {
-    balls.paint_ghosts(replays: scene.replays, time: scene.time) called
-      or (scene.lighting is :dark(guess, _) and guess.is_empty())
+  claim if scene is :watching(volley, lighting, true) {
+    balls.paint_ghosts(volley: volley) called or (lighting is :dark(guess, _) and guess.is_empty())
   }
 
   backdrop.paint_stars(brush)
   backdrop.paint_fairway(brush)
-  machine.paint_machine(brush, scene.shots, scene.aimed, scene.time, shows_flash: scene.shows_balls)
-  match scene.lighting {
-    :dark(guess, selected) => paint_dark(brush, scene, guess, selected)
-    :lit(pairs, light, singled_out) => paint_lit(brush, scene, pairs, light, singled_out)
+  match scene {
+    :aiming(ball, guess, guide) => paint_aiming(brush, ball, guess, guide)
+    :watching(volley, lighting, shows_balls) => paint_watching(brush, volley, lighting, shows_balls)
   }
-
-  if scene.shows_balls { balls.paint_balls(brush, scene.replays, scene.time) }
 }
 
-fn paint_dark(brush: Brush, scene: Scene, guess: [Mass], selected: Int?) {
+fn paint_aiming(brush: Brush, ball: Aim, guess: [Mass], guide: Flight) {
+  machine.paint_aimed(brush, ball)
   backdrop.paint_grid(brush, guess)
-  if scene.guide is some(guide) {
-    brush.line(guide.points, Ink.guess.at(1.0), width: 2.0, dash: 6.0)
-  }
-
-  markers.paint_markers(brush, guess, selected)
-  if scene.shows_balls and not guess.is_empty() {
-    balls.paint_ghosts(brush, scene.replays, scene.time)
-  }
+  brush.line(guide.points, Ink.guess.at(1.0), width: 2.0, dash: 6.0)
+  markers.paint_markers(brush, guess, none)
 }
 
-fn paint_lit(brush: Brush, scene: Scene, pairs: [Pair], light: F64, singled_out: Int?) {
+fn paint_watching(brush: Brush, volley: Volley, lighting: Lighting, shows_balls: Bool) {
+  machine.paint_hitting(brush, volley, shows_flash: shows_balls)
+  match lighting {
+    :dark(guess, selected) => {
+      backdrop.paint_grid(brush, guess)
+      markers.paint_markers(brush, guess, selected)
+    }
+    :lit(pairs, light, singled_out) => paint_lit(brush, volley, pairs, light, singled_out)
+  }
+
+  if not shows_balls { return }
+  if lighting is not :dark([], _) { balls.paint_ghosts(brush, volley) }
+  balls.paint_balls(brush, volley)
+}
+
+fn paint_lit(brush: Brush, volley: Volley, pairs: [Pair], light: F64, singled_out: Int?) {
   backdrop.paint_grid(brush, pairs.map(pair => between(pair, light)))
   for pair in pairs { rocks.paint_rock(brush, pair.asteroid, light) }
-  trails.paint_trails(brush, scene.replays, scene.time, singled_out)
+  trails.paint_trails(brush, volley, singled_out)
   for index, pair in pairs {
     rocks.paint_pairing(brush, pair, light)
     markers.paint_marker(brush, index, pair.marker)
   }
 
-  words = other_words(brush, pairs)
-  numbers.paint_numbers(brush, scene.replays, scene.time, singled_out, words)
-  if scene.shows_balls { balls.paint_ghosts(brush, scene.replays, scene.time) }
+  numbers.paint_numbers(brush, volley, singled_out, other_words(brush, pairs))
 }
 
 // The signs, letters and weights, with about the pixels that they take up.

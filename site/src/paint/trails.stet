@@ -2,7 +2,7 @@
 import ../rules/flight { Flight }
 import ../rules/replay { Replay }
 import ../rules/vector { Vector }
-import ../rules/volley { ball_at }
+import ../rules/volley { Volley, ball_at }
 import ./brush { Brush, Ink, shot_ink }
 
 // A rung joins the two balls' positions at every this many ticks, once they've parted.
@@ -13,9 +13,9 @@ pub fn strength_of(index: Int, singled_out: Int?) -> F64 {
   if singled_out is none or singled_out == index { 1.0 } else { 0.15 }
 }
 
-pub fn paint_trails(brush: Brush, replays: [Replay], time: F64, singled_out: Int?) {
-  for index, replay in replays {
-    age = time - volley.launch_time(index)
+pub fn paint_trails(brush: Brush, volley: Volley, singled_out: Int?) {
+  for index, replay in volley.replays {
+    age = volley.age_of(index)
     if age < 0.0 { continue }
     strength = strength_of(index, singled_out)
     ink = shot_ink(replay.owner)
@@ -25,8 +25,8 @@ pub fn paint_trails(brush: Brush, replays: [Replay], time: F64, singled_out: Int
   }
 
   // The dots go on last, so that no later shot's trail hides one.
-  for index, replay in replays {
-    paint_parting(brush, replay, time - volley.launch_time(index), strength_of(index, singled_out))
+  for index, replay in volley.replays {
+    paint_parting(brush, replay, volley.age_of(index), strength_of(index, singled_out))
   }
 }
 

@@ -1,5 +1,6 @@
 // The timing of a volley, in which the machine slides along its rail and hits each shot in turn.
 // Times are in ticks from the start of the volley, and may fall between two of them.
+import ./aim { Aim }
 import ./flight { Flight, Shot }
 import ./range
 import ./replay { Replay }
@@ -12,6 +13,13 @@ const sliding_ticks = 30.0
 
 // A ball takes this long to fade where it has stopped.
 pub const fading_ticks = 20.0
+
+// A volley as it stands at one time. If it's an own ball that flies alone, `aimed` is how the
+// player left the machine.
+pub data Volley { shots: List<Shot>, replays: List<Replay>, time: F64, aimed: Aim? = none }
+
+// The time since the shot at this index was hit, which is negative until then.
+pub fn Volley.age_of(self, index: Int) -> F64 { @time - launch_time(index) }
 
 pub fn launch_time(index: Int) -> F64 { F64(index + 1) * launch_gap }
 
