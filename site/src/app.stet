@@ -12,9 +12,11 @@ import ./paint/trails
 import ./rules/rings
 import ./state/copier { BrowserCopier, Copier }
 import ./state/courses
+import ./state/flights
 import ./state/gesture
 import ./state/moves
 import ./state/playback
+import ./state/ring_count
 import ./state/session
 import ./state/sheets
 import ./state/sounds
@@ -46,9 +48,14 @@ claim never uses session.start except [courses.leave_for]
 // Only these set the balls off: a volley that has been counted, and the replay.
 claim never uses playback.play except [playback.hit, playback.replay]
 
+// A volley's shots are chosen only as the clock starts, and let go only as it stops.
+claim never uses flights.begin_volley except [playback.hit]
+claim never uses flights.end_volley except [playback.finish]
+
 // Only the clock has the rings counted, as it ends a volley. No press or drag can.
-claim never uses rings.count_rings except [playback.count_paid_rings]
-claim never uses playback.count_paid_rings except [playback.land]
+claim never uses rings.count_rings except [ring_count.count_paid_rings]
+claim never uses ring_count.count_paid_rings except [ring_count.record]
+claim never uses ring_count.record except [playback.land]
 claim never uses playback.land except [playback.advance]
 
 with Speaker = WebAudio {}, Copier = BrowserCopier {}, Lettering = CanvasLettering {}

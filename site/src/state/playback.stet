@@ -1,12 +1,9 @@
 // The clock that the balls fly by.
 import tab
-import ../rules/course
 import ../rules/flight { ticks_per_second }
-import ../rules/lineup { Lineup }
-import ../rules/replay { replay_all }
-import ../rules/rings { RingCount, count_rings }
 import ../rules/volley
-import ./guess
+import ./flights
+import ./ring_count
 import ./session { CountedVolley }
 import ./sheets
 import ./sounds
@@ -15,16 +12,7 @@ import ./speaker { Speaker }
 // If the browser stalls for longer than this, the balls wait for it.
 const longest_frame_ms = 200.0
 
-// A volley in the dark keeps the shots that it began with, even if another tab adds one.
-pub var paid_for: Lineup? = none
-
-live lineup: Lineup =
-  (if session.is_guessing { @paid_for } else { none }) else :all(session.current.own_balls)
-
-pub live shots = @lineup.shots(session.round.shots)
-pub live lone_ball = if @lineup is :alone(_, ball) { some(ball) } else { none }
-pub live replays = replay_all(@shots, session.round.asteroids, guess.markers)
-pub live duration = volley.duration(@replays)
+pub live duration = volley.duration(flights.replays)
 
 // The time is in ticks. It's none between volleys, when the picture is as the last one left it.
 var clock: F64? = none
@@ -35,11 +23,8 @@ pub live percent = @time / @duration * 100.0
 // The balls wait while a dialog covers them.
 pub live is_flying = @is_running and sheets.shown is none
 
-// This is taken once, as a volley ends. If it followed the markers, it would test guesses for free.
-pub var ring_count: RingCount? = none
-
 pub fn hit(counted: CountedVolley) {
-  @paid_for = counted.lineup
+  flights.begin_volley(counted)
   play()
 }
 
@@ -60,7 +45,7 @@ fn play() {
 }
 
 pub fn finish() {
-  @paid_for = none
+  flights.end_volley()
   @clock = none
   @is_running = false
 }
@@ -97,17 +82,9 @@ task stop_between_holes {
   finish()
 }
 
-// It's the saved game that's watched, since the next ball may be hit in another tab.
-task drop_ring_count {
-  restart on session.course_number, session.hole, session.current.volleys_used, session.is_guessing
-
-  @ring_count = none
-}
-
-// If two tabs save within a few milliseconds, one's save is lost. A ball that's lost in that way
-// hasn't been paid for, and is called off while the machine is still winding up.
+// A ball whose save was lost hasn't been paid for, and is called off while the machine winds up.
 task call_off_unsaved_ball {
-  run while @paid_for is some(:alone(index, ball)) and session.current.own_balls.get(index) != ball
+  run while flights.has_unsaved_ball
 
   finish()
 }
@@ -125,8 +102,11 @@ task run_clock {
 
 fn advance(ticks: F64) {
   later = @time + ticks
-  if volley.has_launch(@replays, @time, later) { sounds.thwack() }
-  if session.current.is_locked() and volley.has_parting(@replays, @time, later) { sounds.ping() }
+  if volley.has_launch(flights.replays, @time, later) { sounds.thwack() }
+  if session.current.is_locked() and volley.has_parting(flights.replays, @time, later) {
+    sounds.ping()
+  }
+
   if later >= @duration { land() } else { @clock = later }
 }
 
@@ -135,20 +115,6 @@ fn land() {
   // The count can't cost a volley or a point, since those are in the saved game.
   claim never uses Storage
 
-  @ring_count = count_paid_rings()
+  ring_count.record()
   finish()
-}
-
-fn count_paid_rings() -> RingCount? {
-  // The count is of the balls that were paid for, flown just as the replay would fly them.
-  spec in_play = course.round_at(session.current.course, session.current.hole)
-  claim if session.is_guessing and @paid_for is some(lineup) {
-    flown = replay_all(lineup.shots(in_play.shots), in_play.asteroids, guess.markers)
-    result == count_rings(flown, guess.markers)
-  } else {
-    result is none
-  }
-
-  if not session.is_guessing or @paid_for is none { return none }
-  count_rings(@replays, guess.markers)
 }

@@ -7,7 +7,6 @@ import ../helpers/pixels { is_pink }
 import ../helpers/presses { aim_at, point_at }
 import ../helpers/tabs { longest_volley, resume, ring_line, saved_game, whole_volley }
 import ../rules/aim { Aim }
-import ../rules/course
 import ../rules/flight { fly }
 import ../rules/game { Game }
 import ../rules/range { Mass }

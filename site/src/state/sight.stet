@@ -8,6 +8,7 @@ import ../rules/replay { replay_all }
 import ../rules/volley { Volley }
 import ./aiming
 import ./answer
+import ./flights
 import ./guess
 import ./playback
 import ./session
@@ -34,13 +35,13 @@ pub fn current_scene() -> Scene {
   }
 
   // The replay has the machine's shots and then every own ball, and a volley has what was paid for.
-  spec has_every_shot = session.current.is_locked() or playback.paid_for is none
+  spec has_every_shot = session.current.is_locked() or flights.paid_for is none
   claim if session.has_begun and has_every_shot and result is :watching(shown, _, _) {
     identical(shown.shots, in_play.shots + session.current.own_balls.map(ball => ball.shot()))
   }
 
   claim if session.is_guessing
-      and playback.paid_for is some(lineup)
+      and flights.paid_for is some(lineup)
       and result is :watching(shown, _, _) {
     identical(shown.shots, lineup.shots(in_play.shots))
   }
@@ -72,10 +73,10 @@ pub fn current_scene() -> Scene {
   }
 
   volley = Volley {
-    shots: playback.shots,
-    replays: playback.replays,
+    shots: flights.shots,
+    replays: flights.replays,
     time: playback.time,
-    aimed: playback.lone_ball,
+    aimed: flights.lone_ball,
   }
 
   :watching(volley, lighting, shows_balls: session.current.is_locked() or playback.is_flying)

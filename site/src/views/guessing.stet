@@ -7,6 +7,7 @@ import ../state/aiming
 import ../state/guess
 import ../state/moves
 import ../state/playback
+import ../state/ring_count
 import ../state/session
 import ../words
 import ./aim_controls { AimControls }
@@ -24,7 +25,7 @@ pub view Guessing() {
 
   // This is here even when it's empty, since a screen reader announces only a change to it.
   <p class="rings" role="status" hidden={aiming.is_active}>
-    if playback.ring_count is some(count) { {words.rings(count)} }
+    if ring_count.latest is some(count) { {words.rings(count)} }
   </p>
   <p class="advice" role="status">
     {words.advice(session.current, playback.is_running, aiming.is_active)}

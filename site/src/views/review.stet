@@ -3,9 +3,10 @@ import icons { Icon }
 import ../rules/course
 import ../rules/pairing { Pair }
 import ../rules/scoring { Points, grade_of }
+import ../state/answer
+import ../state/flights
 import ../state/moves
 import ../state/playback
-import ../state/answer
 import ../state/session
 import ../words
 import ./own_balls { OwnBalls }
@@ -65,7 +66,7 @@ view ReplayControls() {
 
 view Shots() {
   <div class="shots" role="group" aria-label="Pick out one shot">
-    for index, replay in playback.replays key index {
+    for index, replay in flights.replays key index {
       is_own = replay.owner == :player
       <button
         class="plain"
