@@ -1,5 +1,16 @@
 // When pressing a button uncovers or brings up something else, a second press on that is stray, if
-// it comes within half a second and 30 pixels.
+// it comes within half a second and 30 pixels. gesture.stet then swallows it.
+//
+// Stet also has a guard of its own, on every control that doesn't opt out. It drops a click on a
+// control that has taken another's place. That isn't enough, since the range and the sliders act as
+// the pointer goes down, before there's any click.
+//
+// views/guessing.stet deals with two more cases. All three parts are needed, and double_press.tests
+// fails if any is taken out.
+// - Stet's guard takes a tap on Hit or Aim for the second half of one on Add marker, which has just
+//   vanished beside them. So those two opt out, and only this file guards them.
+// - Both guards let one button be pressed twice, as the aim's − and + must be. But the next marker
+//   moves up to the same Remove button, so that has a `key`, which makes it a new button.
 import browser
 import ../rules/vector { Vector }
 

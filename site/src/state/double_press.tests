@@ -1,7 +1,7 @@
 import json
 import test_tabs { BoundingBox, BrowserTab, css, wait }
 import ../helpers/fakes { WillingCopier }
-import ../helpers/games { after_a_volley, exact_game, game_after, guessed }
+import ../helpers/games { after_a_volley, exact_game, game_after, guessed, marker_a }
 import ../helpers/presses { click_range }
 import ../helpers/tabs { marker_cards, on_a_phone, resume, saved_game, shown_aim, whole_volley }
 import ../rules/game { Game }
@@ -195,6 +195,14 @@ test "a press on a control that was there already works at once, however near" {
   }
 
   expect saved_game(tab).markers.size == 1 and shown_aim(tab) == ["300 yd", "1° right", "203 yd/s"]
+}
+
+test "a tap on Hit the balls works just after one on Add marker, which is below it" {
+  set_time_limit(120s)
+  tab = on_a_phone(Game(42))
+  (x, top) = (middle_of(tab, "Hit the balls").x, tab.bounding_box("Add marker A").y)
+  for y in [top + 3.0, top - 25.0] { press_at(tab, Vector { x, y }, is_finger: true) }
+  expect saved_game(tab) == after_a_volley([marker_a], [])
 }
 
 test "a double click on Remove takes one marker, and not the next as well" {

@@ -68,7 +68,7 @@ view Volleys() {
       </button>
       <button class="second" on.click={moves.cancel_aiming()}>"Cancel"</button>
     } else {
-      // Stet's own guard would drop a quick tap on these just after one on Add marker.
+      // These two opt out of Stet's guard against double presses. double_press.stet says why.
       <button
         id="hit"
         data-allow-double-press=""
@@ -109,7 +109,7 @@ view MarkerCard(index: Int, marker: Mass) {
   >
     <span class="letter">{@letter}</span>
     <span class="place">{words.place(marker)}</span>
-    // The key replaces the button when a marker goes, so a double click can't take the next one.
+    // The key keeps a double click from removing the next marker. double_press.stet says how.
     <button
       key={guess.markers.size}
       class="ghost icon small"

@@ -3,16 +3,25 @@
 import browser
 import ../state/gesture
 
-// The first number that a finger asks for waits until that finger lifts or slides on.
+// The browser asks for a number as a finger lands. That one waits, since this may yet be a scroll.
+// If the finger lifts it was a tap, and if the browser asks again it's sliding along. `was` is the
+// number to go back to.
 type Touch = landed | waiting(asked: F64) | sliding(was: F64) | called_off
 
 pub view Slider(number: F64, on.set: F64, ...input) {
+  // This is none while the mouse or the keys are used.
   var touch: Touch? = none
 
   fn ask_for(asked: F64) {
-    if @touch is some(:waiting(_)) { @touch = :sliding(number) }
-    if @touch is some(:landed) { @touch = :waiting(asked) }
-    if @touch is none | some(:sliding(_)) { on.set(asked) }
+    match @touch {
+      some(:landed) => @touch = :waiting(asked)
+      some(:waiting(_)) => {
+        @touch = :sliding(number)
+        on.set(asked)
+      }
+      none | some(:sliding(_)) => on.set(asked)
+      some(:called_off) => {}
+    }
   }
 
   fn call_off() {
