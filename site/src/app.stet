@@ -31,7 +31,7 @@ import ./views/stage { Stage }
 
 // Whatever the page paints goes by way of these two, whose claims say what may be seen and when.
 claim never uses balls.paint_balls except [scene.paint]
-claim never uses balls.paint_ghosts except [scene.paint]
+claim never uses balls.paint_rings except [scene.paint]
 claim never uses trails.paint_trails except [scene.paint]
 claim never uses numbers.paint_numbers except [scene.paint]
 claim never uses rocks.paint_rock except [scene.paint]

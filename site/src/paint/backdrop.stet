@@ -8,6 +8,10 @@ import ./brush { Brush, Ink }
 const length = F64(range.length)
 const width = F64(range.width)
 const grid_gap = 50
+const stripe_length = 100
+
+// There's a flag and a sign wherever two stripes meet.
+const yardages = List.filled_by(range.length / stripe_length - 1, at => (at + 1) * stripe_length)
 
 // A star's position is a share of the canvas's width and height.
 data Star { x: F64, y: F64, size: F64, opacity: F64 }
@@ -35,18 +39,22 @@ pub fn paint_stars(brush: Brush) {
 
 // The fairway is mown in stripes of a hundred yards.
 pub fn paint_fairway(brush: Brush) {
-  for yards in 0..range.length by 100 {
-    x = F64(yards)
-    shade = if yards % 200 == 0 { 0.05 } else { 0.022 }
-    brush.polygon(outline(x, x + 100.0), Ink.turf.at(shade))
-    if yards > 0 { paint_yardage(brush, yards) }
+  paint_stripe(brush, 0)
+  for yards in yardages {
+    paint_stripe(brush, yards)
+    paint_yardage(brush, yards)
   }
 
   brush.line(outline(0.0, length), Ink.turf.at(0.08), width: 6.0)
   brush.line(outline(0.0, length), Ink.turf.at(0.5))
 }
 
-// Each hundred yards has a flag on one side of the range, and a sign on the other.
+fn paint_stripe(brush: Brush, from: Int) {
+  shade = if from % 200 == 0 { 0.05 } else { 0.022 }
+  brush.polygon(outline(F64(from), F64(from + stripe_length)), Ink.turf.at(shade))
+}
+
+// The flag is on one side of the range, and the sign on the other.
 fn paint_yardage(brush: Brush, yards: Int) {
   x = F64(yards)
   brush.line([Vector { x }, Vector { x, y: -26.0 }], Ink.white.at(0.55), width: 1.2)
@@ -55,7 +63,9 @@ fn paint_yardage(brush: Brush, yards: Int) {
   brush.label(sign_spot(brush, yards), "{yards}", :turf, 0.75, size: 10)
 }
 
-pub fn sign_spot(brush: Brush, yards: Int) -> Vector {
+pub fn sign_spots(brush: Brush) -> List<Vector> { yardages.map(yards => sign_spot(brush, yards)) }
+
+fn sign_spot(brush: Brush, yards: Int) -> Vector {
   Vector { x: F64(yards), y: width + brush.label_gap() * 0.7 + 4.0 }
 }
 

@@ -34,7 +34,7 @@ pub fn Brush.disc(self, center: Vector, radius: F64, color: Str) {
   @pen.fill()
 }
 
-pub fn Brush.ring(
+pub fn Brush.circle(
   self,
   center: Vector,
   radius: F64,

@@ -35,7 +35,7 @@ pub fn paint_numbers(brush: Brush, volley: Volley, singled_out: Int?, words: [Ob
       strength,
       size: if badge.index < 9 { 11 } else { 10 },
     )
-    brush.ring(spot, 9.0, ink.at(strength))
+    brush.circle(spot, 9.0, ink.at(strength))
   }
 }
 

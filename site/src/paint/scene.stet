@@ -53,12 +53,12 @@ pub fn paint(brush: Brush, scene: Scene) {
   claim if scene is :watching(volley, _, true) {
     balls.paint_balls(volley: volley) called
   } else {
-    balls.paint_balls never called and balls.paint_ghosts never called
+    balls.paint_balls never called and balls.paint_rings never called
   }
 
   // The rings fly with the balls, unless it's dark and there's no marker to pull them.
   claim if scene is :watching(volley, lighting, true) {
-    balls.paint_ghosts(volley: volley) called or (lighting is :dark(guess, _) and guess.is_empty())
+    balls.paint_rings(volley: volley) called or (lighting is :dark(guess, _) and guess.is_empty())
   }
 
   backdrop.paint_stars(brush)
@@ -87,7 +87,7 @@ fn paint_watching(brush: Brush, volley: Volley, lighting: Lighting, shows_balls:
   }
 
   if not shows_balls { return }
-  if lighting is not :dark([], _) { balls.paint_ghosts(brush, volley) }
+  if lighting is not :dark([], _) { balls.paint_rings(brush, volley) }
   balls.paint_balls(brush, volley)
 }
 
@@ -100,16 +100,22 @@ fn paint_lit(brush: Brush, volley: Volley, pairs: [Pair], light: F64, singled_ou
     markers.paint_marker(brush, index, pair.marker)
   }
 
-  numbers.paint_numbers(brush, volley, singled_out, other_words(brush, pairs))
+  numbers.paint_numbers(brush, volley, singled_out, words_to_avoid(brush, pairs))
 }
 
-// The signs, letters and weights, with about the pixels that they take up.
-fn other_words(brush: Brush, pairs: [Pair]) -> List<Obstacle> {
-  signs = List.filled_by(8, index => (backdrop.sign_spot(brush, (index + 1) * 100), 22.0))
-  letters = pairs.map(pair => (pair.marker.center(), 12.0))
-  weights = pairs.map(pair => (rocks.weight_spot(brush, pair), 40.0))
+// These are about how many pixels "800", "A" and "85 Mt" take up, each at its own size of type.
+const sign_width = 22.0
+const letter_width = 12.0
+const weight_width = 40.0
+const word_height = 12.0
+
+// The signs, letters and weights, which a shot's number mustn't be moved onto.
+fn words_to_avoid(brush: Brush, pairs: [Pair]) -> List<Obstacle> {
+  signs = backdrop.sign_spots(brush).map(spot => (spot, sign_width))
+  letters = pairs.map(pair => (pair.marker.center(), letter_width))
+  weights = pairs.map(pair => (rocks.weight_spot(brush, pair), weight_width))
   (signs + letters + weights).map(((point, width)) => {
-    size = Vector { x: width, y: 12.0 }
+    size = Vector { x: width, y: word_height }
     Obstacle { center: brush.camera.place_words(point, size), size }
   })
 }

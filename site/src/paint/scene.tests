@@ -62,17 +62,18 @@ test "the guide is the markers' whole flight, the same on any course, and goes w
 test "one slow ball exposes a guess that the machine's shots don't" {
   set_time_limit(120s)
   (marker, ball) = (Mass { x: 647, y: 150, weight: 49 }, Aim { tee: 150, angle: 0, speed: 150 })
-  (real, ghost) = (fly(ball.shot(), course.round_at(5942, 1).asteroids), fly(ball.shot(), [marker]))
+  (real, ring_path) =
+    (fly(ball.shot(), course.round_at(5942, 1).asteroids), fly(ball.shot(), [marker]))
   tab = resume(after_a_volley([marker], [], on_course: 5942))
   aim_at(tab, ball)
-  expect has_guide(tab, ghost, 100) and has_guide(tab, ghost, ghost.last_tick())
+  expect has_guide(tab, ring_path, 100) and has_guide(tab, ring_path, ring_path.last_tick())
   tab.click("Hit my ball")
   wait(200ms)
-  expect not has_guide(tab, ghost, 100) and has_machine(tab, 150)
+  expect not has_guide(tab, ring_path, 100) and has_machine(tab, 150)
   expect tab.is_visible("1 volley left")
   wait(5300ms)
-  expect is_violet(tab, real.at(282)) and has_ring(tab, ghost.at(282))
-  expect real.at(282).distance_to(ghost.at(282)) > 20.0
+  expect is_violet(tab, real.at(282)) and has_ring(tab, ring_path.at(282))
+  expect real.at(282).distance_to(ring_path.at(282)) > 20.0
   tab.click("Lock in my guess")
   expect tab.is_visible("66 of 100 points")
   expect tab.texts(css(".shots button"))

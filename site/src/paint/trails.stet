@@ -49,7 +49,7 @@ fn paint_parting(brush: Brush, replay: Replay, age: F64, strength: F64) {
 
   // A ripple spreads out at the moment that they part.
   spread = min((age - F64(parting)) / 18.0, 1.0)
-  brush.ring(point, 6.0 + spread * 26.0, Ink.parting.at((1.0 - spread) * strength), width: 2.0)
+  brush.circle(point, 6.0 + spread * 26.0, Ink.parting.at((1.0 - spread) * strength), width: 2.0)
   brush.glow(point, 20.0, :parting, 0.7 * strength)
   brush.disc(point, 5.0, Ink.parting.at(strength))
 }

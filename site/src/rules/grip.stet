@@ -5,16 +5,16 @@ import ./vector { Vector }
 
 pub const first_weight = 50
 
-// A marker is drawn with a ring that widens with its weight, and has a knob on it to pull.
-const least_ring = 24.0
+// A marker is drawn with a dashed halo that widens with its weight, and has a knob on it to pull.
+const least_halo = 24.0
 const yards_per_megaton = 0.6
 
-pub fn ring_radius(marker: Mass) -> F64 { least_ring + F64(marker.weight) * yards_per_megaton }
+pub fn halo_radius(marker: Mass) -> F64 { least_halo + F64(marker.weight) * yards_per_megaton }
 
 // The knob faces the middle of the range, so that it's always in reach.
 pub fn knob(marker: Mass) -> Vector {
   side = if marker.x <= range.length / 2 { 1.0 } else { -1.0 }
-  marker.center() + Vector { x: side * ring_radius(marker) }
+  marker.center() + Vector { x: side * halo_radius(marker) }
 }
 
 pub type Part = body | knob
@@ -28,7 +28,7 @@ pub fn grip_at(markers: [Mass], point: Vector, leeway: F64) -> Grip? {
   for index, marker in markers {
     grip = Grip { index, marker, part: :body, from: point }
     (to_center, to_knob) = (point.distance_to(marker.center()), point.distance_to(knob(marker)))
-    if to_center <= ring_radius(marker) + leeway { grips.push((to_center, grip)) }
+    if to_center <= halo_radius(marker) + leeway { grips.push((to_center, grip)) }
     if to_knob <= leeway { grips.push((to_knob, Grip { ..grip, part: :knob })) }
   }
 

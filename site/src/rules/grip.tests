@@ -1,4 +1,4 @@
-// Its ring is 54 yards across from its center.
+// Its halo is 54 yards across from its center.
 const marker = Mass { x: 200, y: 300, weight: 50 }
 
 fn drag(markers: [Mass], from: (F64, F64), to: (F64, F64)) -> Mass? {

@@ -90,10 +90,10 @@ test "during a volley every ball is seen where it is, and nothing where it has b
 fn in_the_air(tick: Int) -> List<(Vector, Vector)> {
   var found = List<(Vector, Vector)>()
   for index, shot in first_hole.shots {
-    (real, ghost) = (fly(shot, first_hole.asteroids), fly(shot, [marker_a]))
+    (real, ring_path) = (fly(shot, first_hole.asteroids), fly(shot, [marker_a]))
     age = tick - (index + 1) * 48
-    if 0 <= age <= min(real.last_tick(), ghost.last_tick()) {
-      found.push((real.at(age), ghost.at(age)))
+    if 0 <= age <= min(real.last_tick(), ring_path.last_tick()) {
+      found.push((real.at(age), ring_path.at(age)))
     }
   }
 
@@ -219,13 +219,13 @@ test "the replay of three asteroids has every shot's trails and parting, and eve
   expect playing.lock_in()
   tab = resume(playing)
   for index, shot in seventh_hole.shots {
-    (real, ghost) = (fly(shot, seventh_hole.asteroids), fly(shot, playing.markers))
+    (real, ring_path) = (fly(shot, seventh_hole.asteroids), fly(shot, playing.markers))
     var tick = 0
-    while real.at(tick).distance_to(ghost.at(tick)) <= 10.0 { tick += 1 }
+    while real.at(tick).distance_to(ring_path.at(tick)) <= 10.0 { tick += 1 }
     tab.click("{index + 1} Parts at {real.at(tick).x.to_fixed(0)} yd")
     wait(200ms)
     expect is_pink(tab, real.at(tick)) and is_gold(tab, real.at(real.last_tick() - 4))
-    expect ghost.points[ghost.last_tick() - 8..].any(point => is_blue(tab, point))
+    expect ring_path.points[ring_path.last_tick() - 8..].any(point => is_blue(tab, point))
   }
 
   tab.type("Replay position", "0")
@@ -245,14 +245,14 @@ test "in the replay, each shot's ring is where the markers have pulled it to" {
   end = volley.duration(replay_all(seventh_hole.shots, seventh_hole.asteroids, playing.markers))
   tab = resume(playing)
   for index, shot in seventh_hole.shots {
-    ghost = fly(shot, playing.markers)
-    percent = (F64((index + 1) * 48 + ghost.last_tick() * 3 / 4) / end * 100.0).round()
+    ring_path = fly(shot, playing.markers)
+    percent = (F64((index + 1) * 48 + ring_path.last_tick() * 3 / 4) / end * 100.0).round()
     tab.type("Replay position", percent.to_fixed(0))
     wait(200ms)
 
     // A ring's front is about 10 yards ahead of its center, where there's no trail yet.
     age = end * percent / 100.0 - F64((index + 1) * 48)
-    (center, next) = (volley.ball_at(ghost, age), volley.ball_at(ghost, age + 1.0))
+    (center, next) = (volley.ball_at(ring_path, age), volley.ball_at(ring_path, age + 1.0))
     ahead = [9.0, 10.0, 11.0].map(yards => center.toward(next, yards / center.distance_to(next)))
     expect ahead.any(point => is_blue(tab, point))
   }

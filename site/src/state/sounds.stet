@@ -72,6 +72,8 @@ fn can_play() -> Bool {
   is_on() and Speaker.is_awake()
 }
 
+// This looks like a copy of `is_muted`, but the claims here and in playback.stet rest on it. They
+// say which calls come before the audio is used, so asking has to be a call.
 pub fn is_on() -> Bool {
   claim result == not @is_muted
 

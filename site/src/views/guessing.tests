@@ -55,7 +55,7 @@ test "a click off the range, or with the other button, places nothing" {
   expect marker_cards(tab) == []
 }
 
-test "a ghost ball flies through the marker's pull" {
+test "a ring flies through the marker's pull" {
   set_time_limit(120s)
   marker = Mass { x: 300, y: 30, weight: 90 }
 

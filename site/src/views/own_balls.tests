@@ -8,7 +8,7 @@ import ../rules/flight { fly }
 with test_tabs
 
 const real = fly(hunch.shot(), first_hole.asteroids)
-const ghost = fly(hunch.shot(), [marker_a])
+const ring_path = fly(hunch.shot(), [marker_a])
 
 test "a later volley hits an own ball last, in its own color, at no extra cost" {
   set_time_limit(120s)
@@ -52,7 +52,7 @@ test "the replay has an own ball's trails, parting and button, and the next hole
   tab.click("5 Yours Parts at 329 yd")
   wait(200ms)
   expect is_violet(tab, real.at(real.last_tick() - 4))
-  expect ghost.points[ghost.last_tick() - 8..].any(point => is_blue(tab, point))
+  expect ring_path.points[ring_path.last_tick() - 8..].any(point => is_blue(tab, point))
   expect is_pink(
     tab,
     real.points.first_where(point => point.x > 328.5) else panic("it's too short"),

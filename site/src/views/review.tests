@@ -68,15 +68,15 @@ test "the replay draws both flights of each shot, and marks and lists where they
   missed = missed_first_hole()
   tab = resume(missed)
   for index, shot in first_hole.shots {
-    (real, ghost) = (fly(shot, [first_asteroid]), fly(shot, missed.markers))
+    (real, ring_path) = (fly(shot, [first_asteroid]), fly(shot, missed.markers))
     var tick = 0
-    while real.at(tick).distance_to(ghost.at(tick)) <= 10.0 { tick += 1 }
+    while real.at(tick).distance_to(ring_path.at(tick)) <= 10.0 { tick += 1 }
     yards = real.at(tick).x.to_fixed(0)
     tab.click("{index + 1} Parts at {yards} yd")
     wait(200ms)
     expect is_pink(tab, real.at(tick))
     expect is_gold(tab, real.at(real.last_tick() - 4))
-    expect ghost.points[ghost.last_tick() - 8..].any(point => is_blue(tab, point))
+    expect ring_path.points[ring_path.last_tick() - 8..].any(point => is_blue(tab, point))
   }
 }
 
