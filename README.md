@@ -1,291 +1,252 @@
 # Find the Dark Asteroid
 
-A game of nine holes at a driving range in space, where the asteroids are too dark to see. Watch
-the golf balls curve, and mark the position and weight of whatever bent them.
+This is a game of nine holes at a driving range in space, where the asteroids are too dark to see.
+You watch golf balls curve, and mark the position and weight of whatever bent them. It's a web page
+that works with a mouse, a finger or the keyboard.
 
-1. **Hit the balls.** They leave no trails. A hole gives you three to five volleys, and the machine
-   hits the same shots in each.
-2. **Mark.** Press the range to put down a marker, drag it to move it, and pull its knob to set its
-   weight. In any volleys that are left, a blue ring flies with each ball, pulled only by your
-   markers, and the panel then says how many rings stayed on.
-3. **Test a hunch.** After the first volley, you may spend any of the others on a ball of your own.
-4. **Lock in your guess.** The lights come on, and the shots are replayed through both arrangements,
-   with a numbered pink dot where each pair of flights parts company.
+## Play a hole
 
-Hole 3 adds a second asteroid, and hole 7 a third. The game is saved in the browser as you go. There
-are 9,999 courses, and a link such as `/?course=42` gives a friend the same one. It works with a
-mouse, a finger or the keyboard, and `?` shows the scoring and the keys.
+Start it with `stet run --watch`, which needs Node 22.15 or later. Then, in a window that's wider
+than it's tall:
 
-It's written in Stet, whose pages are experimental. It has only been tried in Chromium.
+1. Open http://127.0.0.1:8080/?course=42 and press **Tee off**. If you've played before, use a
+   private window, so that your saved game isn't in the way.
+2. Press **Hit the balls**, and watch them swerve toward something far down the range.
+3. Press A to add a marker. Hold the right arrow until the panel says "700 yd out, center", and
+   press the period ten times to make it 60 Mt (megatons).
+4. Hit the balls again. A blue ring now flies with each ball, pulled only by your marker, and the
+   panel then says "Rings that stayed on: 4 of 4".
+5. Press **Lock in my guess**. The lights come on, and the shots are replayed past both the asteroid
+   and your marker. You were 17 yards short and 8 Mt light, so you score **77 of 100**, a birdie.
 
-    stet run --watch        # serves it at http://127.0.0.1:8080, with Node 22.15 or later
-    stet prove              # proves the claims
-    stet test               # runs the tests, most of the page's in Chromium
-    stet test --scripts     # also tries courses as JavaScript, the real audio and a graphics reset
-    slow/every_course.sh    # checks every hole of every course
-    stet release            # writes the site to site/dist
+You can also press the range to put down a marker, drag it to move it, and pull its knob to set its
+weight. Press `?` for the grades and all the keys.
 
-## A ball of your own
+## The rules
 
-- "Aim my own ball", or B, is offered once the hole's first volley has flown, while a volley is
-  left, nothing is flying and the guess isn't locked. Aiming and cancelling are free. Hitting the
-  ball spends one volley and no points, and ends aiming.
-- An aim is a tee from 50 to 550 yards across, an angle up to 30° left or right, and a speed from
-  120 to 300 yards a second. A hole starts at 300, straight and 200, and keeps the last aim until a
-  reload.
-- While you aim, a dashed blue line shows the flight that your markers alone would give. Markers
-  can't be changed, nor a volley hit, nor the guess locked. Aiming ends without a hit if another tab
-  spends the last volley, locks in, or changes hole or course.
-- The ball flies alone, and is saved with its volley. It's then one of the hole's shots, numbered
-  after the machine's, and every later volley and the replay hit it too. A new hole has none, and
-  nor has a game that was saved before there were any.
-- In the replay, no shot's number overlaps another, at a tee or at a dot.
-- At 390 by 700, the whole range and the controls for guessing or aiming show without scrolling.
+After each rule comes how it's kept. *Proved* means that the compiler has shown it for every input.
+Anything that isn't called proved is only tested.
 
-## How many rings stayed on
+### Courses
 
-- Once a volley's last ball and ring have gone, the panel has a line such as "Rings that stayed on:
-  3 of 4", which a screen reader announces. It counts the balls that the volley hit, own balls
-  included, and those whose ring was never more than 10 yards away. With no marker there's no line.
-- A ball and its ring are compared only while both are flying. If they haven't been over 10 yards
-  apart by the time either ends, they stay together. That goes for the count, the replay's list and
-  its pink dots, own balls included.
-- The count is for the markers as they stand when the volley ends, over each ball's whole flight.
-  So if they were moved meanwhile, it's still what the replay would say of them. Moving or removing
-  them afterward doesn't change it.
-- The line stays until a volley or an own ball is hit, the guess is locked in, or the hole or course
-  changes, in any tab. A volley that's already flying when another tab hits still gets its line.
-- It's only in the tab that flew the volley, is hidden while you aim, and is dropped by a reload.
-- At 390 by 700 it shows without scrolling, with the whole range and the controls for guessing.
+**A course number always means the same nine holes.** There are 9,999 courses, and a link gives a
+friend the same one. Hole 3 adds a second asteroid, and hole 7 a third. The tests compare
+fingerprints of 303 courses, natively and as JavaScript, and slow/every_course.sh compares them all
+natively.
 
-## Presses that weren't meant
+**A hole is used only if every asteroid visibly bends at least one shot.** Some ball has to:
+
+- pass within 200 yards of it, and be pulled harder there by it than by the rest together,
+- turn toward it by 15° or more within 1⅓ seconds, all of that on the range, and
+- get at least 40 yards to one side of where it would have been without it.
+
+Those numbers are checked as each hole is made, and it's proved that none can exist without meeting
+them. The sums for an angle, a distance and a pull are only tested, as is that a fair hole is always
+found. The tests measure courses 1 to 40 and a sample of the rest with their own geometry, and
+slow/every_course.sh measures every hole.
+
+### Flights
+
+**Real and guessed flights use identical launches and the same physics.** That's proved, and so is
+that the drawing code is given those very flights. It's only tested that the physics is Newton's
+gravity, and that the order of the markers doesn't matter.
+
+**A ball never collides.** The machine's shots are aimed to miss the rocks, an own ball passes
+through one without a sign, and a ring passes through a marker. A flight ends at the edge of the
+range, or after seven seconds.
+
+**A shot parts when its ball and ring, both still flying, are first over 10 yards apart.** Otherwise
+it stays together. That's proved, to a sixtieth of a second. It's only tested that the replay's list
+and its numbered pink dots show that parting.
+
+**Balls leave no trails, and the asteroids are unseen, until you lock in.** It's proved that the
+lights are on just then, and that the code that draws trails, rocks and shots' numbers never runs in
+the dark, and in the light is given every asteroid. That nothing else gives them away is only
+tested, by comparing the dark range with another course's.
+
+### Volleys
+
+**A hole gives three volleys, or four with two asteroids, or five with three.** The machine hits the
+same shots in each, and a volley keeps the shots that it began with. It's proved that a hole never
+gives more, that no move gives one back, that a volley starts only with leave from the code that
+saves the game, and that the replay's controls do nothing in the dark. It's only tested that each
+hit takes a volley off, that a reload doesn't give back even one that it cut short, and that a
+replay stops when the hole changes.
+
+**A volley may be paused, but not studied.** It waits behind the help or the scorecard, or in a
+hidden tab, and then goes on from where it stopped. It's proved that in the dark, balls and rings
+are drawn only while a volley is under way with neither dialog open, and that a pause doesn't hide
+them in the replay or the demo. The waiting is only tested, as is that a pause wipes them from the
+range with their glows, their lines and the machine's flash.
+
+**As a volley ends, the panel counts the rings that stayed on.** The count is of the balls that it
+hit, over their whole flights, with the markers as they then stand. It's proved to be the number
+that the replay would say stay together, to cost no volley or points, and to be given just when the
+volley was paid for, there's a marker and the guess isn't locked.
+
+When the line comes and goes is only tested. It's marked for a screen reader to announce, and moving
+the markers afterward doesn't change it. It stays until any tab hits, locks in, or changes hole or
+course, though a volley that's already flying when another tab hits still gets its line. It shows
+only in the tab that flew the volley, is hidden while you aim, and is dropped by a reload.
+
+### A ball of your own
+
+**You may spend any volley but the first on a ball of your own,** which costs no points. It's proved
+that each takes exactly one volley, and is accepted just when the game is still on that hole,
+unlocked, with a volley used and one left. It's only tested that a ball whose save is lost to
+another tab's is called off at no cost.
+
+**Aiming is free.** "Aim my own ball", or B, is offered once nothing is flying. An aim is a tee from
+50 to 550 yards across, an angle up to 30° left or right, and a speed from 120 to 300 yards a
+second, each of which its − and + change by one. The arrows across the range move the tee, those
+along it set the speed, and the comma and period turn the machine. A hole starts at 300, straight
+and 200, and keeps the last aim until a reload. While you aim, you can't change a marker, hit a
+volley or lock in. Aiming ends when you hit or cancel, or when another tab spends the last volley,
+locks in, or changes hole or course.
+
+**Aiming tells you nothing about the asteroids.** It's proved that the range is then drawn from only
+your aim and your markers, and that the dashed blue line, which shows at no other time, is that
+aim's whole flight through those markers. It's only tested that the panel gives nothing away, and
+that nothing sounds.
+
+**Once hit, your ball never changes.** It flies alone, as a violet diamond. It's then numbered after
+the machine's shots, and is hit in each later volley and in the replay, where its trail is violet. A
+new hole has none, and nor has a game that was saved before there were any. It's proved that no move
+on a hole changes or removes one, that the replay flies every one, and that a volley flies just
+those that were listed for it. It's only tested that the right ones are listed, and that a ball
+leaves at its aim's angle and speed.
+
+### Scoring
+
+**A marker earns up to 100 points,** which fall evenly to nothing at 160 yards off, and to half at
+30 Mt off. Those sums are proved, as are the points that each grade needs. Only an exact marker earns
+100, a better one never earns less, and more points never mean a worse grade. Adding up a card is
+only tested.
+
+**Markers are paired one to one with asteroids, in the way that best favors you.** A tie goes to the
+nearer pairs, and the hole's score is the pairs' average, rounded down. All of that is proved.
+
+**A guess is final.** It's proved that you can lock in just when you have a marker for each
+asteroid, that the replay uses the guess that was scored, that no move changes a locked guess or a
+score, and that each move that's allowed takes effect.
+
+**A card isn't lost unless you give it up.** The game is saved in the browser as you go. It's proved
+that a new course needs your yes, unless the game is untouched, or is finished and its scorecard is
+open, and that a card is kept if another tab has played on since the question. It's only tested that
+this rule is given the newest save, and that a yes does start the course.
+
+### Presses
+
+These are all only tested.
 
 - When pressing a button uncovers or brings up something else, a second press on that within half a
-  second and 30 pixels does nothing, by mouse or finger. A press elsewhere works at once, even on a
-  near control that was there already, and the aim's − and + count every press. A press outside a
-  dialog, which closes it, counts as one on a button.
-- A second finger calls off a drag, even if one of the two is beside the range. So does turning the
-  screen. The markers, or the aim, go back to how they were before the first touch, and that gesture
-  does nothing more until its last finger has lifted. The range doesn't zoom while you guess or aim.
-  The page's own changes of layout don't call off a drag.
-- A swipe that scrolls leaves every slider as it was, the replay's too. A tap sets a slider as the
-  finger lifts, and a drag along it sets it as it goes. A second finger or a turn puts it back.
+  second and 30 pixels does nothing, by mouse or finger. A press outside a dialog, which closes it,
+  counts as one on a button. A press elsewhere works at once, and the aim's − and + count every one.
+- A second finger anywhere, or a turn of the screen, calls off a drag. The markers and the
+  selection, or the aim, go back, and nothing more happens until the last finger lifts. The page's
+  own changes of layout don't call off a drag, and the range doesn't zoom while you guess or aim.
+- A tap sets a slider as the finger lifts, and a drag along it sets it as it goes. A scroll, a
+  second finger or a turn leaves it as it was.
+- The keys can make any guess or aim that the mouse can.
 
-## The rules, and how they're kept
+### The screen and the sound
 
-Under each rule is what's proved, or checked by the compiler, and what's only tested. Three limits
-apply to them all:
+**A marker that's added by a button or a key starts at least 75 yards from the others.** The choice
+of its place is proved.
 
-- **The proofs stop short of the screen.** They cover what the drawing code is given, and which
-  parts of it run. The pixels and the panel's words are only tested. The proofs also assume that the
-  code finishes, and that Stet's experimental pages work as it says they do.
-- **A save can be lost.** If the browser's storage is full, the page says so and plays on, but a
-  reload undoes every move since, even a locked guess. If two tabs save within a few milliseconds,
-  one's move may be undone with no warning, and its volley or replay then flies for free.
-- **That each button or key makes the right move, and saves it, is only tested.**
+**Every word on the range is true of what it labels,** matches the panel, and is whole on the
+canvas. The tests read every word of a frame, in the dark and the light, either way up.
 
-**Real and guessed flights use identical launches and the same physics.**
+**No shot's number overlaps another.** One that has no room on its tee stands near it, on a line
+that leads there. It's proved that the places found are squares of 20 pixels, whole on the canvas
+and clear of each other. It's only tested that each number gets one, on a canvas of at least 260 by
+200, and is drawn there.
 
-- Proved: a shot's two flights start on its tee and are worked out by the same code, once with the
-  hole's asteroids and once with the markers. The drawing code is given those very flights. The
-  replay uses the guess that was scored.
-- Only tested: that the physics is Newton's gravity, and that a true guess stays with the real
-  flights in whichever order its markers were placed.
+**At 390 by 700, the whole range, the controls and the count of rings show without scrolling.** The
+range gives up height to the controls, and lies on its side if that leaves it wider than tall.
 
-**A shot parts just when its ball and ring, both still flying, are over 10 yards apart.**
+**No message covers a control in the panel.** Messages lie whole over the range, and can be
+dismissed. A new one replaces the last of its kind, and otherwise the one about a refused copy stays
+until it's dismissed. This is tested on seven sizes of screen.
 
-- Proved: its parting is the first such moment, in sixtieths of a second, and it has none if there's
-  no such moment.
-- Only tested: that the replay's list and its pink dots show that parting.
+**The range comes back by itself after the browser restarts its graphics.** test/graphics_reset.mjs
+restarts Chromium's, and compares every pixel.
 
-**Aiming tells you nothing about the asteroids.**
+**The sound can be turned off,** though a note or a score's short tune that has begun plays out.
+It's proved that while it's off, no note is started and the audio isn't asked to wake. The button,
+and which notes are played when, are only tested.
 
-- Proved: while you aim, the range is drawn dark, from only your aim and your markers. The aiming
-  line is that aim's whole flight through those markers, and shows at no other time.
-- Only tested: that the range and the panel then look the same on two courses, that nothing sounds,
-  and that your ball passes through a rock without a sign.
-
-**Once hit, your ball never changes.**
-
-- Proved: no move on a hole changes or removes an own ball, and the next hole has none. The replay
-  flies the machine's shots and then each saved ball. A volley flies just the balls that were listed
-  for it when it was hit.
-- Only tested: that the right balls are listed, and that a ball leaves at its aim's angle and speed.
-
-**An own ball costs exactly one volley, and never the first.**
-
-- Proved: no move adds a ball without taking just one volley. A ball that's hit for a hole is accepted
-  just when the game is still on that hole, unlocked, with a volley used and one left.
-- Only tested: that aiming waits for the balls to land, shuts out the other moves and ends when the
-  hole changes, and that a ball whose save is lost to another tab's is called off at no cost.
-
-**The count of rings is the number of shots that the replay says stay together,** for the same
-markers and balls.
-
-- Proved: it counts the volley's shots that never part, when they're flown as the replay flies them,
-  with the markers as they stand at the count. There's a count just when the volley was paid for,
-  there's a marker and the guess isn't locked.
-- Only tested: when the line comes and goes, and that it's marked for a screen reader to announce.
-  No screen reader has been tried.
-
-**The count costs no volley and no points.**
-
-- Checked by the compiler: the code that counts can't change the saved game.
-- Only tested: that the count is taken only as a volley ends, and stays the same when the markers
-  are moved afterward.
-
-**Markers are paired one to one with asteroids, in the way that best favors the player.**
-
-- Proved: each marker and each asteroid is used once, no other pairing earns more points, and a tie
-  goes to the nearer pairs. The card gets the average of the pairs' points, rounded down.
-- Also proved: the sums for a marker's distance and points, and the points that each grade needs.
-  Only an exact marker earns 100, one that's no further off in position or weight never earns less,
-  and more points never mean a worse grade.
-- Only tested: adding up a card.
-
-**A round is used only if every asteroid visibly bends at least one shot.** Here that means that
-some ball:
-
-- passes within 200 yards of it, and is pulled harder there by it than by the rest together,
-- turns toward it by 15° or more within 1⅓ seconds, all of that on the range, and
-- gets at least 40 yards to one side of where it would have been without it.
-
-The other asteroids may help with the 15°, so some are faint. On 335 of the 89,991 holes, one
-asteroid's own pull turns no ball by as much as 10° in passing, and on course 5102's hole 7 it's
-under 7°.
-
-- Proved: no round can exist without meeting these very numbers, since each is checked as it's made.
-- Only tested: the sums for an angle, a distance and a pull, which the proof and the check share,
-  that a fair round is always found, and that none of the machine's balls hits a rock. The tests
-  measure the rule again with their own geometry, for courses 1 to 40 and a sample of the rest, and
-  slow/every_course.sh does it for every hole.
-
-**A course number always means the same course.** This is only tested, against fingerprints of each
-hole's asteroids, its shots and where they end. The tests compare 303 courses, both natively and as
-the JavaScript that players get, and slow/every_course.sh compares all 9,999 natively.
-
-**Balls leave no trails, and the asteroids are unseen until the lights come on.**
-
-- Proved: in a game, the lights are on just when the guess is locked in. The code that draws trails,
-  rocks and shots' numbers never runs in the dark, and in the light it's given every asteroid.
-- Only tested: that nothing else gives them away. The tests sample the dark range along the flights
-  and at the rocks, and expect it to look just like another course's, except in the glow of a ball.
-  They then find each rock, trail, ring and parting of a hole with three asteroids.
-
-**Every word on the range is true of the thing that it labels.** Each yardage sign gives its own
-distance, each weight is that of the marker or asteroid beside it, and each marker's letter and
-shot's number match the panel's. This is only tested, by reading every word of a frame and its
-position, in the dark and the light, with the range either way up. Other tests see that words stay
-inside the canvas's edges, and that a sign really shows.
-
-**No shot's number overlaps another.**
-
-- Proved: the places found for them are squares of 20 pixels, whole on the canvas and clear of each
-  other.
-- Only tested: that each number gets a place, on a canvas of at least 260 by 200, and is drawn there.
-
-**A guess is final.**
-
-- Proved: no move in a game changes a locked guess or a score on the card, or gives back a volley.
-  A guess can be locked in just when it has a marker for each asteroid, a hole never gives more
-  volleys than it allows, and each move that's allowed takes effect.
-
-**The balls fly in the dark only for a volley that's counted.**
-
-- Checked by the compiler: a volley starts only with leave from the code that saves the game.
-- Proved: the replay's controls do nothing until the guess is locked in.
-- Only tested: that this code takes a volley off each time, and that a replay stops when the hole
-  changes.
-
-**A volley may be paused, but not studied.** The help and the scorecard pause it, and in the dark
-its balls, glows, rings and lines are hidden until it goes on. It also waits while its tab is hidden.
-
-- Proved: until the guess is locked in, balls and rings are drawn only while a volley is under way
-  with neither dialog open. In the replay and the demo, a pause doesn't hide them.
-- Only tested: that a pause wipes them and the machine's flash from the range, and that the volley
-  waits and then goes on from just where it stopped.
-
-**A card isn't lost unless the player gives it up.**
-
-- Proved: a new course needs a yes from the player, unless the game is untouched, or is finished and
-  its scorecard is open. It replaces only an untouched game or the very one that was given up, so a
-  card is kept if another tab has played on since the question.
-- Only tested: that this rule is given the newest save, and that a yes does start the course.
-
-**The sound can be turned off.** A note that has begun, or the rest of a score's short tune, plays
-out.
-
-- Proved: while it's off, no note is started, and the audio isn't asked to wake.
-- Only tested: the button, and which notes are played when. Nobody has listened to them.
-
-**Suspended audio is woken, and no note is saved up for it.** With the sound on, each hit, lock-in
-or replay asks the browser to wake it. Until it does, notes are dropped, and so is the rest of any
-that it had begun.
-
-- Proved: starting a volley or a replay asks, as does playing on from a paused replay. A note is
-  played only when the audio has just said that it's awake.
-- Only tested: that the browser is really asked, and that begun notes are cut off.
-  test/sleeping_audio.mjs suspends the real audio, acts out the refusals and measures the signal.
-  **This has been tried only in headless Chromium 156 on Linux,** and not in Safari or Firefox, or
-  on a phone.
-
-**Presses that weren't meant are dropped or undone, as given above.** This is only tested, with
-Chromium's emulated touches and never on a real phone.
-The tests press on and around the buttons of each screen, call off drags from all over the range,
-and try each slider.
-
-**The range comes back by itself after the browser restarts its graphics.** This is only tested.
-test/graphics_reset.mjs restarts Chromium's real graphics process, and compares every pixel.
-
-**No message covers a control in the panel.** Messages lie over the range, whole, and can be
-dismissed. A new one replaces the last of its kind, so they don't pile up, and otherwise the one
-about a refused copy stays until it's dismissed. This is only tested, on seven sizes of screen.
-
-**The rest of the page is only tested.** Page tests read back the scores and lists. They also try
-interrupted drags, two tabs, reloads, full storage and a small phone, that the controls fit at 390
-by 700, and that the keys can make any guess or aim that the mouse can.
+**Suspended audio is woken, and no note is saved up for it.** It's proved that starting a volley or
+a replay asks it to wake, as does playing on from a paused replay, and that a note is played only
+when it has just said that it's awake. test/sleeping_audio.mjs tests that the browser is really
+asked, and that the rest of a begun note is dropped.
 
 ## Limits
 
+Where a marker is given as three numbers, they're yards out, yards across and weight.
+
+In the game:
+
 - Every ring can stay on for a poor guess. On course 82's hole 1, a marker at 712, 532, 56 gives
   "4 of 4" and scores 16. On course 42's hole 6, one marker at 538, 246, 94 passes for two asteroids.
+- Some asteroids are faint, since the others may help with the 15°. On 335 of the 89,991 holes, one
+  asteroid's own pull turns no ball by 10° in passing, and on course 5102's hole 7 it's under 7°.
+- The thin pink line from a ball to its ring may stretch briefly as either fades at the edge, even
+  on a shot that stays together.
+- The asteroids are worked out in the browser, so the scores are on the honor system.
+
+On some screens and keyboards:
+
+- A double tap that slips onto a control that was there already does work that control. On a phone,
+  one on "Add marker B" that slips 20 pixels up can set A's weight.
 - The letter keys need a Latin layout. On a Russian one, H, A and the comma do nothing.
 - The header overflows on some small phones held sideways. At 640 by 360, the help's button is off
   the screen.
 - A light contrast theme makes the balls faint, since they stay pale gold on a white range.
-- A double tap that slips onto a control that was there already does work that control. On a phone,
-  one on "Add marker B" that slips 20 pixels up can set A's weight.
-- The thin pink line from a ball to its ring may stretch briefly as either fades at the edge, even
-  on a shot that stays together.
-
-## Rules where the brief is silent
-
-- A ball never collides. The machine's shots are aimed to miss the rocks, an own ball passes through
-  one, and a guessed one passes through a marker. A ball ends at the edge of the range, or after
-  seven seconds.
-- A marker that's added by a button or a key starts at least 75 yards from the others.
-- A reload doesn't give back a volley, even one that it cut short.
-- A volley keeps the shots that it began with, even if another tab hits an own ball meanwhile.
-- Own balls are violet diamonds, with violet trails. The − and + beside each of the aim's sliders
-  change it by one. While aiming, the arrows across the range move the tee, those along it set the
-  speed, and the comma and period turn the machine.
-- A shot's number that has no room on its tee stands near it, on a line that leads there.
 - On a phone, the advice and the list of own balls come after the controls, and may need a scroll.
-  The range gives up height to the controls, and lies on its side if that leaves it wider than tall.
-- Only the present game is saved. New course replaces a finished card that's in view without asking.
+
+In saving:
+
+- Only the present game is saved.
+- If the browser's storage is full, the page says so and plays on, but a reload undoes every move
+  since, even a locked guess.
+- If two tabs save within a few milliseconds, one's move may be undone with no warning, and its
+  volley or replay then flies for free.
 - If a new player tees off in one tab, a link that's waiting on the first screen of another isn't
   followed until that tab is reloaded.
-- The asteroids are worked out in the browser, so the scores are on the honor system.
 
-## The code
+In what has been checked:
 
-In site/src, rules/ has the physics, the courses and the scoring, with no vars or views. state/ has
-what the page remembers, paint/ draws the canvas, views/ has the markup, and words.stet has the
-phrases. A change to the physics or to rules/course.stet changes what each course number means,
-and the fingerprints in rules/course.tests then fail. Notes, copied text and the canvas's words
-leave by the ports Speaker, Copier and Lettering, where tests can fake the browser.
-state/gesture.stet hears every press first, and calls off those that weren't meant. A slider has to
-be views/slider.stet's, since the browser's own is moved by a scroll.
+- The proofs stop short of the screen. They cover what the drawing code is given, and which parts
+  of it run. The pixels, the panel's words, and that each button or key makes the right move and
+  saves it, are only tested.
+- The proofs assume that the code finishes, and that Stet's pages, which are experimental, work as
+  it says they do.
+- The game has been tried only in Chromium, and its audio only in headless Chromium 156 on Linux.
+  Touches were emulated. Nobody has tried a real phone or a screen reader, or listened to the notes.
+
+## Working on it
+
+    stet prove              # proves the claims
+    stet test               # runs the tests, most of the page's in Chromium
+    stet test --scripts     # also runs the scripts in test/, for what a page test can't see
+    slow/every_course.sh    # checks every hole of every course
+    stet release            # writes the site to site/dist
+
+The game is written in Stet, in site/src. Each file's tests are beside it, and helpers/ has the
+games, presses and fakes that they share.
+
+- rules/ has the physics, the courses and the scoring, with no vars or views. A change to the
+  physics or to course.stet changes what each course number means, and the fingerprints then fail.
+- state/ has what the page remembers. sight.stet decides what may be seen, and has the claims that
+  keep the asteroids secret. gesture.stet hears every press first, and calls off those that weren't
+  meant.
+- paint/ draws the canvas, and words.stet has the phrases.
+- views/ has the markup, and reads the keys and the pointer. A slider has to be slider.stet's, since
+  the browser's own is moved by a scroll.
+
+Notes, copied text and the canvas's words leave by the ports Speaker, Copier and Lettering, where
+tests can fake the browser.
 
 The page uses Stet's look, icons, dialogs, toasts, tooltips, shortcuts and data table. It leaves out
 extra/gestures, which pans and zooms a whole picture, since the range stays still and a drag holds

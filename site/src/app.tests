@@ -1,12 +1,34 @@
 import test_tabs { BoundingBox, BrowserTab, css, open_blank_tab, open_tab, wait }
 import ./helpers/games { first_hole, game_after, guessed, old_seventh_hole }
 import ./helpers/pixels { canvas, is_gold, pixel_of }
-import ./helpers/tabs { open_saved, phone, resume, selected_letter, whole_volley }
+import ./helpers/tabs {
+  marker_cards, open_saved, phone, resume, ring_line, selected_letter, whole_volley,
+}
 import ./rules/flight { fly }
 import ./rules/game { Game }
 import ./rules/vector { Vector }
 
 with test_tabs
+
+test "the hole that README.md walks through scores 77" {
+  set_time_limit(120s)
+  tab = open_tab("/?course=42")
+  tab.set_frame_rate(5)
+  for button in ["Tee off", "Hit the balls"] { tab.click(button) }
+  wait(whole_volley)
+  tab.press("a")
+  tab.key_down("right")
+  for _ in 1..50 { tab.key_repeat("right") }
+  tab.key_up("right")
+  for _ in 0..10 { tab.press(".") }
+  expect marker_cards(tab) == ["A 700 yd out, center 60 Mt"]
+  tab.click("Hit the balls")
+  wait(whole_volley)
+  expect ring_line(tab) == "Rings that stayed on: 4 of 4"
+  tab.click("Lock in my guess")
+  expect tab.texts(css(".pairs li")) == ["A 17 yd off 77 points Guessed 60, was 68 Mt"]
+  expect tab.texts(css("#verdict > *")) == ["Hole 1 of 9", "Birdie −1", "77 of 100 points"]
+}
 
 test "a ball follows its real flight, and leaves no trail" {
   set_time_limit(120s)
